@@ -1,0 +1,63 @@
+// What the syncer knows of the site's listings, and what it may therefore send next.
+import json { Json }
+import ./listings { AnimalId, Change, Listing, Snapshot }
+
+// An animal is in doubt from just before a change is sent until the site says what came of it.
+// Meanwhile its entry in `acknowledged` may be out of date.
+pub type Ledger {
+  pub readonly acknowledged: Snapshot = Map(),
+  pub readonly in_doubt: Set<AnimalId> = Set(),
+}
+
+pub Ledger is Json
+
+pub type Request = look_up | send(Change)
+
+pub fn Ledger.new() -> Ledger { Ledger {} }
+
+pub fn Ledger.is_empty(self) -> Bool { @acknowledged.is_empty() and @in_doubt.is_empty() }
+
+// A change that's in doubt is never just repeated or canceled. Repeating a create could list an
+// animal that's now on hold, and a withdrawal could overtake it. So the site is asked first.
+pub fn Ledger.next_request(self, id: AnimalId, wanted: Snapshot) -> Request? {
+  claim if result is some(:send(:withdraw)) { @acknowledged.has(id) and not @in_doubt.has(id) }
+  claim if result is some(:send(:create(_) | :update(_))) { wanted.has(id) }
+  claim (result is none) == (not @in_doubt.has(id) and @acknowledged.get(id) == wanted.get(id))
+
+  if @in_doubt.has(id) { return :look_up }
+  :send(try listings.change_between(@acknowledged.get(id), wanted.get(id)))
+}
+
+// The allowance may run out, and the worst thing to leave is a listing for an animal that can't be
+// adopted. A lookup may turn out to be one of those.
+table priority(request: Request) -> Int {
+  :send(:withdraw)  => 0
+  :look_up          => 1
+  :send(:create(_)) => 2
+  :send(:update(_)) => 3
+}
+
+// Returns the next request for each animal that needs one, most urgent first.
+pub fn Ledger.backlog(self, wanted: Snapshot) -> List<(AnimalId, Request)> {
+  var ids = Set.of(listings.diff(@acknowledged, wanted).keys())
+  ids.add_all(@in_doubt)
+  ids
+    .filter_map(id => (id, try @next_request(id, wanted)))
+    .sorted_by(((id, request)) => (priority(request), id[..]))
+}
+
+pub fn Ledger.begin_change(edit self, id: AnimalId) { @in_doubt.add(id) }
+
+// The site said that it didn't make the change.
+pub fn Ledger.cancel_change(edit self, id: AnimalId) { @in_doubt.swap_remove(id) }
+
+// The site said that it made the change.
+pub fn Ledger.acknowledge(edit self, id: AnimalId, change: Change) {
+  @observe(id, listings.changed(@acknowledged.get(id), change))
+}
+
+// The site said that this is the animal's listing, or that it has none.
+pub fn Ledger.observe(edit self, id: AnimalId, take listing: Listing?) {
+  listings.set_listing(edit @acknowledged, id, listing)
+  @in_doubt.swap_remove(id)
+}
