@@ -1,0 +1,82 @@
+const two_a_minute = Limit { requests: 2, per: 1m }
+
+fn read_clocks() -> Now { Now { wall: Clock.now(), monotonic: Clock.monotonic() } }
+
+fn Now.after(self, time: Duration) -> Now {
+  Now { wall: @wall + time, monotonic: @monotonic + time }
+}
+
+fn Pacer.wait_at(self, now: Now) -> Duration { @next_turn(now.monotonic) - now.monotonic }
+
+test "a request waits until the oldest has left the window" {
+  start = read_clocks()
+  var pacer = Pacer.resume(two_a_minute, SavedPace {}, start)
+  pacer.end_request(start.monotonic)
+  expect pacer.wait_at(start) == 0s
+  pacer.end_request(start.monotonic + 20s)
+  expect pacer.wait_at(start.after(20s)) == 41s
+}
+
+test "a throttle outlasts the run, and a clock that's set back doesn't lengthen it" {
+  start = read_clocks()
+  var pacer = Pacer.resume(two_a_minute, SavedPace {}, start)
+  pacer.pause(start.monotonic, 10m)
+  pacer.pause(start.monotonic, 1s)
+  saved = pacer.saved(start)
+
+  later = start.after(4m)
+  expect Pacer.resume(two_a_minute, saved, later).wait_at(later) == 6m
+  set_back = Now { ..later, wall: start.wall - 24h * 365 }
+  expect Pacer.resume(two_a_minute, saved, set_back).wait_at(set_back) == 10m
+}
+
+test "a request that a crash cut off is given time to settle, and is counted" {
+  (start, one_an_hour) = (read_clocks(), Limit { requests: 1, per: 1h })
+  var pacer = Pacer.resume(two_a_minute, SavedPace {}, start)
+  pacer.begin_request()
+  saved = pacer.saved(start)
+  expect Pacer.resume(two_a_minute, saved, start).wait_at(start) == settling_time
+  expect Pacer.resume(one_an_hour, saved, start).wait_at(start) == settling_time + 1h + 1s
+}
+
+test "a lower limit applies to the last run's requests" {
+  start = read_clocks()
+  saved = SavedPace { requests: [10s, 30s, 20s, 40s].map(age => start.wall - age) }
+  expect Pacer.resume(two_a_minute, saved, start).wait_at(start) == 41s
+}
+
+type Ending = answered | unanswered | crashed
+type FewRequests = Int where 1 <= it <= 4
+data Trip { seconds_on_the_way: Int where 0 <= it <= 60, ending: Ending, starts_new_run: Bool }
+
+test "the site never sees too many requests in a window" (
+  requests: FewRequests,
+  trips: List<Trip>,
+) {
+  limit = Limit { requests, per: 5m }
+  var now = read_clocks(), arrivals = List<Moment>()
+  var pacer = Pacer.resume(limit, SavedPace {}, now)
+  for trip in trips {
+    now = now.after(pacer.wait_at(now))
+    pacer.begin_request()
+    arrival = now.after(1s * trip.seconds_on_the_way)
+    arrivals.push(arrival.wall)
+    match trip.ending {
+      :answered => {
+        now = arrival
+        pacer.end_request(now.monotonic)
+      }
+      :unanswered => pacer.abandon_request(now.monotonic)
+      :crashed => {}
+    }
+
+    if trip.starts_new_run or trip.ending is :crashed {
+      pacer = Pacer.resume(limit, pacer.saved(now), now)
+    }
+  }
+
+  expect arrivals.is_sorted()
+  for start in arrivals {
+    expect arrivals.count(at => start <= at <= start + 5m) <= requests
+  }
+}
