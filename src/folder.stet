@@ -1,0 +1,101 @@
+// The shelter's folder. The syncer reads animals.csv and photos/, and keeps its own state in sync/.
+import codec
+import io
+import json { Json }
+import sha256
+import ./ledger { Ledger }
+import ./listings { AnimalId, Change, Snapshot }
+import ./pacing { SavedPace }
+import ./records { Records }
+
+// Something wrong with the folder, in words for the volunteer.
+pub data Problem { message: Text }
+
+// `sheet` is the text that the records were read from.
+pub data Tonight { sheet: Text, records: Records, wanted: Snapshot }
+
+pub data State { site_url: Text, ledger: Ledger, pace: SavedPace }
+State is Json { is_saved = true }
+
+pub fn read_tonight(folder: Path) -> Tonight {
+  sheet = read_sheet(folder)
+  animals = records.parse(sheet) catch e { fail Problem { message: "animals.csv: {e}" } }
+  wanted = records.wanted_listings(animals, file_name => hash(read_photo(folder, file_name)))
+  Tonight { sheet, records: animals, wanted }
+}
+
+// A run can spend a long time waiting, and someone may put an animal on hold meanwhile.
+pub fn check_sheet_is_unchanged(folder: Path, tonight: Tonight) {
+  if read_sheet(folder) != tonight.sheet {
+    fail Problem { message: "animals.csv was edited during the run" }
+  }
+}
+
+// Returns the photo that has to go with this change, if there is one. Photos are read again here,
+// so that only one is in memory at a time.
+pub fn photo_to_send(folder: Path, tonight: Tonight, id: AnimalId, change: Change) -> List<u8>? {
+  expected_hash = match change {
+    :create(listing) => try listing.photo_sha256
+    :update(patch) => try (try patch.photo_sha256)
+    :withdraw => return none
+  }
+
+  file_name = tonight.records[id].photo else panic("a listing's photo comes from its record")
+  photo = read_photo(folder, file_name)
+  if hash(photo) != expected_hash {
+    fail Problem { message: "the photo {file_name} was replaced during the run" }
+  }
+
+  photo
+}
+
+fn read_sheet(folder: Path) -> Text {
+  io.read_text("{folder}/animals.csv") catch e { fail Problem { message: e.unquoted() } }
+}
+
+fn read_photo(folder: Path, file_name: Str) -> List<u8> {
+  photos: Path = "{folder}/photos"
+  path = photos.inside(file_name)
+    else fail Problem { message: "animals.csv: the photo {file_name} isn't inside photos/" }
+  io.read(path) catch e { fail Problem { message: e.unquoted() } }
+}
+
+fn hash(photo: [u8]) -> Text { codec.hex(sha256.sha256(photo)) }
+
+// Two runs at once would each spend the whole allowance, and overwrite each other's state.
+pub fn lock(folder: Path) -> io.Lock {
+  {
+    io.make_folders("{folder}/sync")
+    io.lock("{folder}/sync/", wait: 0s)
+  } catch e {
+    if e.reason is :busy { fail Problem { message: "another run is using this folder" } }
+    fail Problem { message: e.unquoted() }
+  }
+}
+
+pub fn load_state(folder: Path, site_url: Str) -> State {
+  saved = io.read("{folder}/sync/state.json") catch e {
+    if e.reason is :missing {
+      return State { site_url, ledger: Ledger.new(), pace: SavedPace {} }
+    }
+
+    fail Problem { message: e.unquoted() }
+  }
+
+  state = json.decode_saved<State>(saved) catch e {
+    fail Problem { message: "sync/state.json is damaged: {e}" }
+  }
+
+  // At a mistyped address every withdrawal would get a 404, and pass for done.
+  if state.site_url != site_url and not state.ledger.is_empty() {
+    fail Problem { message: "this folder's listings are at {state.site_url}, not at {site_url}" }
+  }
+
+  State { ..state, site_url }
+}
+
+pub fn save_state(folder: Path, state: State) {
+  io.save("{folder}/sync/state.json", json.encode(state)) catch e {
+    fail Problem { message: "can't save the state: {e.unquoted()}" }
+  }
+}
