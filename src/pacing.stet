@@ -17,6 +17,8 @@ pub data Limit { requests: RequestCount, per: Period }
 // next run.
 pub data Now { wall: Moment, monotonic: MonotonicTime }
 
+pub fn read_clocks() -> Now { Now { wall: Clock.now(), monotonic: Clock.monotonic() } }
+
 pub data SavedPace {
   saved_at: Moment = Moment.epoch(),
   requests: List<Moment> = [],
@@ -90,8 +92,9 @@ pub fn Pacer.abandon_request(edit self, now: MonotonicTime) {
 }
 
 // A throttle that names no delay is given a whole period, after which the allowance is full again.
+// One that names 0 gets a second, so that it can't keep the syncer in a tight loop.
 pub fn Pacer.pause(edit self, now: MonotonicTime, delay: Duration?) {
-  @paused_until = max(@paused_until, now + (delay else @limit.per))
+  @paused_until = max(@paused_until, now + max(delay else @limit.per, 1s))
 }
 
 fn Pacer.count(edit self, at: MonotonicTime) {

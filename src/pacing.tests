@@ -1,7 +1,5 @@
 const two_a_minute = Limit { requests: 2, per: 1m }
 
-fn read_clocks() -> Now { Now { wall: Clock.now(), monotonic: Clock.monotonic() } }
-
 fn Now.after(self, time: Duration) -> Now {
   Now { wall: @wall + time, monotonic: @monotonic + time }
 }

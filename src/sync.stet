@@ -1,0 +1,169 @@
+// One run of the syncer. It sends one request at a time, and saves its state before and after each.
+import tasks
+import ./folder { State, Tonight }
+import ./ledger { Ledger, Request }
+import ./listings { AnimalId, Change, Listing }
+import ./pacing { Limit, Pacer }
+import ./site { ListingSite, Setback }
+
+// After this many unconfirmed requests, an animal is left so that the others get their turn.
+const max_unconfirmed = 3
+
+// Why a run ended early.
+pub type Stop =
+  | out_of_time(next_turn: Moment)
+  | site_unavailable(reason: Text)
+  | folder_problem(message: Text)
+  | interrupted
+
+// `reasons` says why an animal was left, if that was something about its own requests.
+pub data Outcome {
+  sent: List<(AnimalId, Change)>,
+  left: List<(AnimalId, Request)>,
+  reasons: Map<AnimalId, Text>,
+  stop: Stop?,
+}
+
+type Run {
+  path: Path,
+  site_url: Text,
+  ledger: Ledger,
+  pacer: Pacer,
+  wait_left: Duration,
+  attempted: Map<AnimalId, Change> = Map(),
+  reasons: Map<AnimalId, Text> = Map(),
+}
+
+pub fn push(
+  path: Path,
+  tonight: Tonight,
+  state: State,
+  limit: Limit,
+  max_wait: Duration,
+) -> Outcome {
+  var run = Run {
+    path,
+    site_url: state.site_url,
+    ledger: state.ledger,
+    pacer: Pacer.resume(limit, state.pace, pacing.read_clocks()),
+    wait_left: max_wait,
+  }
+
+  var stop: Stop? = none
+  run.push_all(tonight) catch e {
+    stop = match e {
+      Stop(reason) => reason
+      folder.Problem(problem) => :folder_problem(problem.message)
+    }
+  }
+
+  // A change counts as sent once the site has confirmed it, by its reply or by a lookup.
+  sent = run.attempted.filter((id, _) => run.ledger.next_request(id, tonight.wanted) is none)
+  Outcome {
+    sent: sent.into_list(),
+    left: run.ledger.backlog(tonight.wanted),
+    reasons: run.reasons,
+    stop,
+  }
+}
+
+fn Run.push_all(edit self, tonight: Tonight) {
+  // A wait that was worked out on resuming has to start counting, even if this run sends nothing.
+  @save()
+  for (id, _) in @ledger.backlog(tonight.wanted) { @push_animal(tonight, id) }
+}
+
+fn Run.push_animal(edit self, tonight: Tonight, id: AnimalId) {
+  var unconfirmed_count = 0
+  while @ledger.next_request(id, tonight.wanted) is some(request) {
+    @wait_for_turn()
+    setback = @attempt(tonight, id, request) else continue
+    match setback {
+      :throttled(_) => {}
+      :unavailable(reason) => fail Stop.site_unavailable(reason)
+      :refused(reason) => return @reasons.set(id, reason)
+      :unconfirmed(reason) => {
+        unconfirmed_count += 1
+        if unconfirmed_count == max_unconfirmed { return @reasons.set(id, reason) }
+      }
+    }
+  }
+}
+
+fn Run.wait_for_turn(edit self) {
+  now = pacing.read_clocks()
+  wait = @pacer.next_turn(now.monotonic) - now.monotonic
+  if wait > @wait_left { fail Stop.out_of_time(now.wall + wait) }
+  @wait_left -= wait
+  if tasks.sleep(wait) is not :woke { fail Stop.interrupted }
+}
+
+// Makes one request. The state is saved first as if the reply will be lost, which is how the next
+// run has to see it if this one dies.
+fn Run.attempt(edit self, tonight: Tonight, id: AnimalId, request: Request) -> Setback? {
+  folder.check_sheet_is_unchanged(@path, tonight)
+  var photo: List<u8>? = none
+  if request is :send(change) {
+    photo = folder.photo_to_send(@path, tonight, id, change)
+    @ledger.begin_change(id)
+    @attempted[id] = change
+  }
+
+  @pacer.begin_request()
+  @save()
+
+  reply = call_site(id, request, photo)
+  @record_pace(reply)
+  match (request, reply) {
+    (:send(change), :done) => @ledger.acknowledge(id, change)
+    (_, :has(listing)) => @ledger.observe(id, listing)
+    (:send(_), :failed(:throttled(_) | :refused(_) | :unavailable(_))) => @ledger.cancel_change(id)
+    else => {}
+  }
+
+  @save()
+  if reply is :failed(setback) { setback } else { none }
+}
+
+// What the site said to any kind of request.
+type Reply = done | has(Listing?) | failed(Setback)
+
+fn call_site(id: AnimalId, request: Request, photo: List<u8>?) -> Reply {
+  cut_off: Reply = :failed(:unconfirmed("the request was cut off"))
+  match request {
+    :send(:create(listing)) => match ListingSite.create(id, listing, photo) {
+      :done => :done
+      :failed(setback) => :failed(setback)
+      :timed_out | :canceled | :malformed => cut_off
+    }
+    :send(:update(patch)) => match ListingSite.update(id, patch, photo) {
+      :done => :done
+      :not_listed => :has(none)
+      :failed(setback) => :failed(setback)
+      :timed_out | :canceled | :malformed => cut_off
+    }
+    :send(:withdraw) => match ListingSite.withdraw(id) {
+      :done => :done
+      :failed(setback) => :failed(setback)
+      :timed_out | :canceled | :malformed => cut_off
+    }
+    :look_up => match ListingSite.look_up(id) {
+      :listed(listing) => :has(listing)
+      :not_listed => :has(none)
+      :failed(setback) => :failed(setback)
+      :timed_out | :canceled | :malformed => cut_off
+    }
+  }
+}
+
+fn Run.record_pace(edit self, reply: Reply) {
+  now = Clock.monotonic()
+  if reply is :failed(:unconfirmed(_)) { return @pacer.abandon_request(now) }
+  @pacer.end_request(now)
+  if reply is :failed(:throttled(delay)) { @pacer.pause(now, delay) }
+}
+
+fn Run.save(self) {
+  pace = @pacer.saved(pacing.read_clocks())
+  folder.save_state(@path, State { site_url: @site_url, ledger: @ledger, pace })
+}
