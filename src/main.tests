@@ -1,24 +1,23 @@
-// These tests run the real main on a simulated machine, against a fake site that checks the rules
-// at every request.
+// These tests run the real main on a simulated machine, against a fake site that checks its limit
+// and the order of changes at every request.
 import codec
 import json
 import sha256
+import tasks
+import ./records
 import server/scenarios {
-  CommandResult, FakeResponse, PeerRequest, Peers, peer_address, read_file, run_command, set_peer,
-  set_peer_deadline, write_file,
+  CommandResult, FakeResponse, PeerRequest, Peers, checkpoint, peer_address, read_file, run_command,
+  set_peer, set_peer_deadline, write_file,
 }
 
 with scenarios
 
 // ## The fake site
 
-const command = "shelter --limit 3 --per 5m --max-wait 2h"
-
 // `listings` has each listing's fields, as JSON. `requests` has a line such as "PUT A1" for each.
 shared type FakeSite {
   listings: Map<Text, Map<Text, Text>> = Map(),
   acknowledged: Set<Text> = Set(),
-  on_hold: Set<Text> = Set(),
   arrivals: List<Moment> = [],
   requests: List<Text> = [],
 }
@@ -30,7 +29,6 @@ FakeSite is Peers {
     expect request.header("authorization") == "Bearer placeholder-token"
     [method, "listings", id] = request.route else panic("the site has no other routes")
     @requests.push("{method} {id}")
-    if method == "PUT" or method == "PATCH" { expect not @on_hold.has(id) }
     if method == "DELETE" { expect @acknowledged.has(id) }
 
     if method == "PUT" { @listings[id] = Map() }
@@ -56,7 +54,8 @@ fn store_fields(edit fields: Map<Text, Text>, body: Str) {
   photo = sent.at("photo_data").opt_text().map(data => codec.from_base64(data) else panic("base64"))
   expect photo.map(bytes => codec.hex(sha256.sha256(bytes))) == sent.at("photo_sha256").opt_text()
   for name, value in json.decode<Map<Text, json.RawJson>>(body) {
-    if name != "photo_data" { fields[name] = value.text() }
+    if name == "photo_data" { continue }
+    if value.text() == "null" { fields.swap_remove(name) } else { fields[name] = value.text() }
   }
 }
 
@@ -84,7 +83,21 @@ fn write_records(rows: [Str]) {
     "shelter/animals.csv",
     "id,status,name,age,photo,species,breed,sex,description\n{lines}",
   )
-  Peers.on_hold = Set.of(rows.filter(row => row.contains(",hold,")).map(row => "{row.cut(',').0}"))
+}
+
+// Holds are checked as requests are sent, and not in the fake, which may act on a request from
+// before the hold began.
+fn run_syncer(max_wait: Str = "2h") -> CommandResult {
+  sheet = read_file("shelter/animals.csv") else panic("the test wrote the records")
+  since = checkpoint()
+  run = run_command("shelter --limit 3 --per 5m --max-wait {max_wait}")
+  for row in sheet.lines().filter(row => row.contains(",hold,")) {
+    for method in ["PUT", "PATCH"] {
+      expect since.outgoing_calls("{method} /listings/{row.cut(',').0}").is_empty()
+    }
+  }
+
+  run
 }
 
 // ## Tests
@@ -92,16 +105,16 @@ fn write_records(rows: [Str]) {
 test "each evening sends only what has changed" {
   with_shelter(() => {
     write_records(["A1,available,Rex,2,rex.jpg", "A2,foster,Tom,1,tom.jpg", "A3,intake,Bo,5,"])
-    expect run_command(command) == CommandResult {
+    expect run_syncer() == CommandResult {
       stdout: "Sent: 2\n  list A1 (Rex)\n  list A2 (Tom)\nLeft for the next run: nothing\n",
     }
 
-    expect run_command(command).stdout == "Sent: nothing\nLeft for the next run: nothing\n"
+    expect run_syncer().stdout == "Sent: nothing\nLeft for the next run: nothing\n"
     expect Peers.requests.size == 2
 
     write_file("shelter/photos/rex.jpg", "a better picture")
     write_records(["A1,available,Rex,3,rex.jpg", "A2,hold,Tom,1,tom.jpg", "A3,available,Bo,5,"])
-    expect run_command(command).stdout == """
+    expect run_syncer().stdout == """
       Sent: 3
         withdraw A2 (Tom)
         list A3 (Bo)
@@ -117,12 +130,12 @@ test "what doesn't fit in the allowance is left, and runs that follow share the 
   with_shelter(() => {
     write_records(["A1,foster,a,,", "A2,foster,b,,", "A3,foster,c,,", "A4,foster,d,,"])
     for _ in 0..2 {
-      hurried = run_command("shelter --limit 3 --per 5m --max-wait 0s")
+      hurried = run_syncer(max_wait: "0s")
       expect hurried.exit_code == 1 and Peers.requests.size == 3
       expect hurried.stdout.contains("Left for the next run: 1\n  list A4 (d)\nStopped early: ")
     }
 
-    expect run_command(command).exit_code == 0 and Peers.listings.size == 4
+    expect run_syncer().exit_code == 0 and Peers.listings.size == 4
   })
 }
 
@@ -130,19 +143,19 @@ test "a rejected token stops the run, and loses nothing" {
   with_shelter(() => {
     write_records(["A1,available,Rex,2,", "A2,available,Tom,1,"])
     set_peer("site", :status(401))
-    rejected = run_command(command)
+    rejected = run_syncer()
     expect rejected.exit_code == 1
     expect rejected.stdout.ends_with("Stopped early: the site doesn't accept the token\n")
 
     set_peer("site", :ok)
-    expect run_command(command).exit_code == 0 and Peers.requests.join(", ") == "PUT A1, PUT A2"
+    expect run_syncer().exit_code == 0 and Peers.requests.join(", ") == "PUT A1, PUT A2"
   })
 }
 
 test "a mistake in the records or the options sends nothing" {
   with_shelter(() => {
     write_records(["A1,available,Rex,2,", "A2,available,Tom,1,gone.jpg"])
-    expect run_command(command) == CommandResult {
+    expect run_syncer() == CommandResult {
       exit_code: 2,
       stderr: "shelter-sync: nothing was sent: shelter/photos/gone.jpg: no such file or folder\n",
     }
@@ -153,5 +166,76 @@ test "a mistake in the records or the options sends nothing" {
     }
 
     expect Peers.requests.is_empty() and read_file("shelter/sync/state.json") is none
+  })
+}
+
+// ## Faults
+// `simulate` loses, delays and throttles requests, kills the program and fails its disk.
+
+test "whatever happens to a create, an animal that's then put on hold ends up off the site" {
+  with_shelter(() => {
+    write_records(["A1,available,Rex,2,rex.jpg", "A2,available,Tom,1,"])
+    simulate(() => {
+      _ = run_syncer(max_wait: "0s")
+      write_records(["A1,hold,Rex,2,rex.jpg", "A2,available,Tom,1,"])
+      _ = run_syncer()
+    })
+
+    expect run_syncer().exit_code == 0
+    expect shown("name") == "A2=Tom"
+  })
+}
+
+test "whatever happens to a withdrawal or an edit, taking it back restores the listing" {
+  with_shelter(() => {
+    original: [Str] = ["A1,available,Rex,2,rex.jpg", "A2,available,Tom,1,"]
+    write_records(original)
+    expect run_syncer().exit_code == 0
+    listings_before = copy Peers.listings
+
+    write_records(["A1,adopted,Rex,2,rex.jpg", "A2,available,Tom,9,tom.jpg"])
+    _ = simulate(() => run_syncer())
+    write_records(original)
+    expect run_syncer().exit_code == 0
+    expect Peers.listings == listings_before
+  })
+}
+
+test "two volunteers can start it at once" {
+  with_shelter(() => {
+    write_records(["A1,foster,a,,", "A2,foster,b,,", "A3,foster,c,,", "A4,foster,d,,"])
+    runs = simulate(only: [], () => tasks.map_index(2, _ => run_syncer()))
+    expect runs.any(run => run.exit_code == 0)
+    expect runs.all(run => run.exit_code == 0 or run.stderr.contains("another run is using"))
+    expect Peers.requests.join(", ") == "PUT A1, PUT A2, PUT A3, PUT A4"
+  })
+}
+
+type Age = Int where 1 <= it <= 2
+data Row { status: records.Status, age: Age, has_photo: Bool }
+type Evenings = List<[Row; 3]> where it.size <= 4
+
+test "after any evenings with a flaky site, it shows just the adoptable animals" (
+  evenings: Evenings,
+) {
+  with_shelter(() => {
+    set_peer("site", :flaky(30))
+    write_records([])
+    var expected = List<Text>()
+    for rows in evenings {
+      var lines = List<Text>()
+      expected.clear()
+      for i, row in rows {
+        lines.push("A{i},{row.status},Rex,{row.age},{if row.has_photo { "rex.jpg" } else { "" }}")
+        if row.status is :available | :foster { expected.push("A{i}={row.age}") }
+      }
+
+      write_records(lines.map(line => line[..]))
+      _ = run_syncer(max_wait: "2m")
+    }
+
+    set_peer("site", :ok)
+    expect run_syncer().exit_code == 0
+    expect shown("age") == expected.join(" ")
   })
 }

@@ -108,3 +108,16 @@ test "a listing that the site has lost is created again when it's edited" {
   evening = run_evening(["A1,foster"], [:status(404), :status(201)])
   expect evening.requests.join(", ") == "0s PATCH A1, 0s PUT A1"
 }
+
+test "a create stays in doubt while its lookup is throttled or refused" {
+  _ = run_evening(["A1,available"], [:hang_up], max_wait: 0s)
+  outcome = run_evening(["A1,hold"], [:throttle(5), :status(each(401, 403))]).outcome
+  expect outcome.left == [(AnimalId("A1"), Request.look_up)]
+  expect ListingSite.withdraw never called
+}
+
+test "a withdrawal that the site refuses is left for the next run" {
+  _ = run_evening(["A1,available"], [:status(201)])
+  expect run_evening(["A1,hold"], [:status(403)]).outcome.left.size == 1
+  expect run_evening(["A1,hold"], [:status(404)]).outcome.left.is_empty()
+}
