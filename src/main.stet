@@ -4,6 +4,7 @@
 // says where the site's API is, and LISTING_TOKEN is the shelter's token.
 import cli
 import io
+import sockets
 import system
 import web
 import ./folder
@@ -27,6 +28,8 @@ Options is cli.Cli {
   max_wait as "--max-wait TIME"
 }
 
+const time_to_stop = 5s  // After Ctrl-C, this is for saving the state.
+
 const exit_in_sync = 0
 const exit_unfinished = 1
 const exit_not_started = 2
@@ -42,14 +45,17 @@ fn run(options: Options) -> u8 {
   state = folder.load_state(path, site_url.trim_suffix("/"))
 
   limit = pacing.Limit { requests: options.limit, per: options.per }
-  outcome = with ListingSite = HttpSite(api) {
-    sync.push(path, tonight, state, limit, options.max_wait)
+  (outcome, signal) = with ListingSite = HttpSite(api) {
+    sockets.until_signal([:int, :term, :hup], time_to_stop, () => {
+      sync.push(path, tonight, state, limit, options.max_wait)
+    })
   }
 
   io.write_stdout(report.text(outcome, tonight.records)) catch e {
     return io.report(exit_report_lost, "shelter-sync: the report was lost: {e}")
   }
 
+  if signal is some(received) { Signals.exit_with_signal(received) }
   if outcome.left.is_empty() and outcome.stop is none { exit_in_sync } else { exit_unfinished }
 }
 

@@ -6,8 +6,8 @@ import sha256
 import tasks
 import ./records
 import server/scenarios {
-  CommandResult, FakeResponse, PeerRequest, Peers, checkpoint, peer_address, read_file, run_command,
-  set_peer, set_peer_deadline, write_file,
+  Behavior, CommandResult, FakeResponse, PeerRequest, Peers, checkpoint, peer_address, read_file,
+  run_command, set_peer, set_peer_behavior, set_peer_deadline, start_command, wait, write_file,
 }
 
 with scenarios
@@ -166,6 +166,35 @@ test "a mistake in the records or the options sends nothing" {
     }
 
     expect Peers.requests.is_empty() and read_file("shelter/sync/state.json") is none
+  })
+}
+
+test "Ctrl-C during a wait or a request still gives a report, and loses nothing" {
+  with_shelter(() => {
+    write_records(["A1,foster,a,,", "A2,foster,b,,", "A3,foster,c,,", "A4,foster,d,,"])
+    is_site_slow = each(false, true)
+    if is_site_slow { set_peer_behavior("site", Behavior { delay: 20s }) }
+    process = start_command("shelter --limit 3 --per 5m")
+    wait(10s)
+    process.signal(:int)
+    expect process.wait_for_exit(1s) == 130
+    expect process.stdout().starts_with(if is_site_slow { "Sent: nothing\n" } else { "Sent: 3\n" })
+    expect process.stdout().ends_with("Stopped early: the run was interrupted\n")
+
+    set_peer("site", :ok)
+    expect run_syncer().exit_code == 0 and Peers.listings.size == 4
+  })
+}
+
+test "a hold that's entered while the run waits keeps the animal from being sent" {
+  with_shelter(() => {
+    write_records(["A1,foster,a,,", "A2,foster,b,,", "A3,foster,c,,", "A4,foster,d,,"])
+    process = start_command("shelter --limit 3 --per 5m")
+    wait(10s)
+    expect process.stderr() == "Waiting 300 seconds before the next request. Ctrl-C is safe.\n"
+    write_records(["A1,foster,a,,", "A2,foster,b,,", "A3,foster,c,,", "A4,hold,d,,"])
+    expect process.wait_for_exit(10m) == 1 and not Peers.listings.has("A4")
+    expect process.stdout().ends_with("Stopped early: animals.csv was edited during the run\n")
   })
 }
 

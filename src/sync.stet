@@ -1,4 +1,5 @@
 // One run of the syncer. It sends one request at a time, and saves its state before and after each.
+import io
 import tasks
 import ./folder { State, Tonight }
 import ./ledger { Ledger, Request }
@@ -8,6 +9,9 @@ import ./site { ListingSite, Setback }
 
 // After this many unconfirmed requests, an animal is left so that the others get their turn.
 const max_unconfirmed = 3
+
+// A longer wait than this is announced, so that the syncer doesn't seem stuck.
+const max_silent_wait = 5s
 
 // Why a run ended early.
 pub type Stop =
@@ -95,6 +99,10 @@ fn Run.wait_for_turn(edit self) {
   wait = @pacer.next_turn(now.monotonic) - now.monotonic
   if wait > @wait_left { fail Stop.out_of_time(now.wall + wait) }
   @wait_left -= wait
+  if wait > max_silent_wait {
+    io.print_error("Waiting {wait.seconds()} seconds before the next request. Ctrl-C is safe.")
+  }
+
   if tasks.sleep(wait) is not :woke { fail Stop.interrupted }
 }
 
@@ -165,5 +173,8 @@ fn Run.record_pace(edit self, reply: Reply) {
 
 fn Run.save(self) {
   pace = @pacer.saved(pacing.read_clocks())
-  folder.save_state(@path, State { site_url: @site_url, ledger: @ledger, pace })
+  state = State { site_url: @site_url, ledger: @ledger, pace }
+
+  // A reply that came just before Ctrl-C still has to be saved.
+  as_cleanup(() => folder.save_state(@path, state))
 }
