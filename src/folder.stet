@@ -12,7 +12,10 @@ import ./records { Records }
 pub data Problem { message: Text }
 
 // `sheet` is the text that the records were read from.
-pub data Tonight { sheet: Text, records: Records, wanted: Snapshot }
+pub type Tonight { sheet: Text, pub readonly records: Records, pub readonly wanted: Snapshot }
+  claim every id, _ in @wanted {
+    @records.get(id) is some(animal) and animal.status is not :hold
+  }
 
 pub data State { site_url: Text, ledger: Ledger, pace: SavedPace }
 State is Json { is_saved = true }

@@ -17,10 +17,14 @@ pub fn Ledger.new() -> Ledger { Ledger {} }
 
 pub fn Ledger.is_empty(self) -> Bool { @acknowledged.is_empty() and @in_doubt.is_empty() }
 
+pub spec fn Ledger.is_surely_listed(self, id: AnimalId) -> Bool {
+  @acknowledged.has(id) and not @in_doubt.has(id)
+}
+
 // A change that's in doubt is never just repeated or canceled. Repeating a create could list an
 // animal that's now on hold, and a withdrawal could overtake it. So the site is asked first.
 pub fn Ledger.next_request(self, id: AnimalId, wanted: Snapshot) -> Request? {
-  claim if result is some(:send(:withdraw)) { @acknowledged.has(id) and not @in_doubt.has(id) }
+  claim if result is some(:send(:withdraw)) { @is_surely_listed(id) }
   claim if result is some(:send(:create(_) | :update(_))) { wanted.has(id) }
   claim (result is none) == (not @in_doubt.has(id) and @acknowledged.get(id) == wanted.get(id))
 

@@ -38,6 +38,21 @@ type Run {
   reasons: Map<AnimalId, Text> = Map(),
 }
 
+spec fn is_off_hold(tonight: Tonight, id: AnimalId) -> Bool {
+  tonight.records.get(id) is some(animal) and animal.status is not :hold
+}
+
+spec fn was_acknowledged(at_start: Ledger, id: AnimalId) -> Bool {
+  at_start.is_surely_listed(id) or ListingSite.look_up(id) returned :listed(_)
+}
+
+// Each listing that the ledger would withdraw is one that the site has acknowledged.
+spec fn only_withdraws_acknowledged(now: Ledger, at_start: Ledger, tonight: Tonight) -> Bool {
+  every id: AnimalId {
+    if now.is_surely_listed(id) and not tonight.wanted.has(id) { was_acknowledged(at_start, id) }
+  }
+}
+
 pub fn push(
   path: Path,
   tonight: Tonight,
@@ -45,6 +60,13 @@ pub fn push(
   limit: Limit,
   max_wait: Duration,
 ) -> Outcome {
+  // An animal on hold is never sent as available.
+  claim before ListingSite.create(id, _, _) { is_off_hold(tonight, id) }
+  claim before ListingSite.update(id, _, _) { is_off_hold(tonight, id) }
+
+  // A listing is only withdrawn once the site has said that it has it, in an earlier run or this.
+  claim before ListingSite.withdraw(id) { was_acknowledged(state.ledger, id) }
+
   var run = Run {
     path,
     site_url: state.site_url,
@@ -74,12 +96,18 @@ pub fn push(
 fn Run.push_all(edit self, tonight: Tonight) {
   // A wait that was worked out on resuming has to start counting, even if this run sends nothing.
   @save()
-  for (id, _) in @ledger.backlog(tonight.wanted) { @push_animal(tonight, id) }
+  for (id, _) in @ledger.backlog(tonight.wanted) {
+    invariant only_withdraws_acknowledged(@ledger, old @ledger, tonight)
+
+    @push_animal(tonight, id)
+  }
 }
 
 fn Run.push_animal(edit self, tonight: Tonight, id: AnimalId) {
   var unconfirmed_count = 0
   while @ledger.next_request(id, tonight.wanted) is some(request) {
+    invariant only_withdraws_acknowledged(@ledger, old @ledger, tonight)
+
     @wait_for_turn()
     setback = @attempt(tonight, id, request) else continue
     match setback {
