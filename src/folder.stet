@@ -13,9 +13,8 @@ pub data Problem { message: Text }
 
 // `sheet` is the text that the records were read from.
 pub type Tonight { sheet: Text, pub readonly records: Records, pub readonly wanted: Snapshot }
-  claim every id, _ in @wanted {
-    @records.get(id) is some(animal) and animal.status is not :hold
-  }
+  claim every id, animal in @records { animal.id == id }
+  claim records.are_shown_by(@records, @wanted)
 
 pub data State { site_url: Text, ledger: Ledger, pace: SavedPace }
 State is Json { is_saved = true }
@@ -34,9 +33,29 @@ pub fn check_sheet_is_unchanged(folder: Path, tonight: Tonight) {
   }
 }
 
+// There's a photo just if a hash calls for one, and it has that hash.
+pub spec fn is_photo_for(photo: List<u8>?, photo_sha256: Text?) -> Bool {
+  if photo is some(bytes) { photo_sha256 == hash(bytes) } else { photo_sha256 is none }
+}
+
 // Returns the photo that has to go with this change, if there is one. Photos are read again here,
 // so that only one is in memory at a time.
 pub fn photo_to_send(folder: Path, tonight: Tonight, id: AnimalId, change: Change) -> List<u8>? {
+  claim if succeeds {
+    match change {
+      :create(listing) => is_photo_for(result, listing.photo_sha256)
+      :update(patch) => is_photo_for(result, patch.photo_sha256 else none)
+      :withdraw => result is none
+    }
+  }
+
+  // It's read from the file that the animal's own row names.
+  claim if succeeds and result is some(photo) {
+    any read_photo(_, file_name) returned bytes {
+      tonight.records.get(id) is some(animal) and animal.photo == file_name and bytes == photo
+    }
+  }
+
   expected_hash = match change {
     :create(listing) => try listing.photo_sha256
     :update(patch) => try (try patch.photo_sha256)

@@ -24,8 +24,9 @@ pub spec fn Ledger.is_surely_listed(self, id: AnimalId) -> Bool {
 // A change that's in doubt is never just repeated or canceled. Repeating a create could list an
 // animal that's now on hold, and a withdrawal could overtake it. So the site is asked first.
 pub fn Ledger.next_request(self, id: AnimalId, wanted: Snapshot) -> Request? {
-  claim if result is some(:send(:withdraw)) { @is_surely_listed(id) }
-  claim if result is some(:send(:create(_) | :update(_))) { wanted.has(id) }
+  claim if result is some(:send(:withdraw)) { @is_surely_listed(id) and not wanted.has(id) }
+  claim if result is some(:send(:create(listing))) { wanted.get(id) == listing }
+  claim if result is some(:send(:update(patch))) { wanted.has(id) and patch.is_part_of(wanted[id]) }
   claim (result is none) == (not @in_doubt.has(id) and @acknowledged.get(id) == wanted.get(id))
 
   if @in_doubt.has(id) { return :look_up }

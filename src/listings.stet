@@ -34,6 +34,18 @@ pub data Patch {
 
 pub Patch is Json
 
+// Each value that the patch has is the listing's.
+pub spec fn Patch.is_part_of(self, listing: Listing) -> Bool {
+  (@name is none or @name == listing.name)
+    and (@species is none or @species == listing.species)
+    and (@breed is none or @breed == listing.breed)
+    and (@sex is none or @sex == listing.sex)
+    and (@age is none or @age == listing.age)
+    and (@description is none or @description == listing.description)
+    and (@in_foster is none or @in_foster == listing.in_foster)
+    and (@photo_sha256 is none or @photo_sha256 == some(listing.photo_sha256))
+}
+
 // Each change takes one request, and an animal never needs more than one.
 pub type Change = create(Listing) | update(Patch) | withdraw
 
@@ -45,7 +57,8 @@ fn if_changed<T: Equal + Copy>(from: T, to: T) -> T? {
 }
 
 fn patch_between(from: Listing, to: Listing) -> Patch {
-  // A patch has exactly the fields that differ.
+  // A patch has exactly the fields that differ, with their new values.
+  claim result.is_part_of(to)
   claim (result.name is none) == (from.name == to.name)
   claim (result.species is none) == (from.species == to.species)
   claim (result.breed is none) == (from.breed == to.breed)
@@ -86,6 +99,7 @@ pub fn change_between(from: Listing?, to: Listing?) -> Change? {
   claim (result is some(:create(_))) == (from is none and to is not none)
   claim (result is some(:withdraw)) == (from is not none and to is none)
   claim if result is some(change) { changed(from, change) == to }
+  claim if result is some(:update(patch)) { to is some(listing) and patch.is_part_of(listing) }
 
   match (from, to) {
     (none, none) => none

@@ -54,6 +54,11 @@ pub NoHeader is Shown {
 // One bad row fails the whole sheet, since skipping it could hide a hold or withdraw an animal by
 // mistake.
 pub fn parse(sheet: Str) -> Records {
+  // No row is filed under another animal's id.
+  claim if succeeds {
+    every id, animal in result { animal.id == id }
+  }
+
   var reader = csv.named_reader(sheet, ',')
   reader.rename_columns(name => name.trim().lower_ascii())
   if not reader.names.has("status") { fail NoHeader {} }
@@ -74,14 +79,36 @@ pub fn parse(sheet: Str) -> Records {
   records
 }
 
-// Returns what the site should show. `hash_photo` is only asked for the photos of listed animals.
-pub fn wanted_listings<E>(records: Records, hash_photo: fn(Str) -> Text fails E) -> Snapshot {
-  // An animal is listed just if it's available or in foster, and so never if it's on hold.
-  claim if succeeds {
-    every id: AnimalId {
-      result.has(id) == (records.get(id) is some(animal) and animal.status is :available | :foster)
+// An animal is up for adoption just if it's available or in foster, and so never if it's on hold.
+pub spec fn is_adoptable(records: Records, id: AnimalId) -> Bool {
+  records.get(id) is some(animal) and animal.status is :available | :foster
+}
+
+pub spec fn Animal.is_described_by(self, listing: Listing) -> Bool {
+  listing.name == @name
+    and listing.species == @species
+    and listing.breed == @breed
+    and listing.sex == @sex
+    and listing.age == @age
+    and listing.description == @description
+    and listing.in_foster == (@status is :foster)
+    and (listing.photo_sha256 is none) == (@photo is none)
+}
+
+// The snapshot has the animals that are up for adoption and no others, each as its row has it.
+pub spec fn are_shown_by(records: Records, snapshot: Snapshot) -> Bool {
+  every id: AnimalId {
+    if snapshot.get(id) is some(listing) {
+      is_adoptable(records, id) and records[id].is_described_by(listing)
+    } else {
+      not is_adoptable(records, id)
     }
   }
+}
+
+// Returns what the site should show. `hash_photo` is only asked for the photos of listed animals.
+pub fn wanted_listings<E>(records: Records, hash_photo: fn(Str) -> Text fails E) -> Snapshot {
+  claim if succeeds { are_shown_by(records, result) }
 
   var wanted = Snapshot()
   for id, animal in records {

@@ -5,6 +5,7 @@ import ./folder { State, Tonight }
 import ./ledger { Ledger, Request }
 import ./listings { AnimalId, Change, Listing }
 import ./pacing { Limit, Pacer }
+import ./records
 import ./site { ListingSite, Setback }
 
 // After this many unconfirmed requests, an animal is left so that the others get their turn.
@@ -63,6 +64,20 @@ pub fn push(
   // An animal on hold is never sent as available.
   claim before ListingSite.create(id, _, _) { is_off_hold(tonight, id) }
   claim before ListingSite.update(id, _, _) { is_off_hold(tonight, id) }
+
+  // What's sent for an animal is from its own row, and comes with the photo that it names.
+  claim before ListingSite.create(id, listing, photo) {
+    tonight.wanted.get(id) == listing and folder.is_photo_for(photo, listing.photo_sha256)
+  }
+
+  claim before ListingSite.update(id, patch, photo) {
+    tonight.wanted.get(id) is some(listing)
+      and patch.is_part_of(listing)
+      and folder.is_photo_for(photo, patch.photo_sha256 else none)
+  }
+
+  // An animal that's up for adoption is never withdrawn.
+  claim before ListingSite.withdraw(id) { not records.is_adoptable(tonight.records, id) }
 
   // A listing is only withdrawn once the site has said that it has it, in an earlier run or this.
   claim before ListingSite.withdraw(id) { was_acknowledged(state.ledger, id) }
