@@ -1,8 +1,9 @@
 // One run of the syncer. It sends one request at a time, and saves its state before and after each.
 import io
 import tasks
+import ./exchange { Exchange, call_site }
 import ./folder { State, Tonight }
-import ./ledger { Ledger, Request }
+import ./ledger { Knowledge, Ledger, Request }
 import ./listings { AnimalId, Change, Listing }
 import ./pacing { Limit, Pacer }
 import ./records
@@ -54,6 +55,38 @@ spec fn only_withdraws_acknowledged(now: Ledger, at_start: Ledger, tonight: Toni
   }
 }
 
+// What's known of an animal's listing, from the state at the start and the site's replies since.
+spec fn site_word(at_start: Ledger, id: AnimalId) -> Knowledge {
+  exchange.knowledge_after(exchange.so_far(), id, at_start.knowledge(id))
+}
+
+spec fn is_in_step(at_start: Ledger, tonight: Tonight, id: AnimalId) -> Bool {
+  site_word(at_start, id) == :known(tonight.wanted.get(id))
+}
+
+spec fn is_owed(at_start: Ledger, tonight: Tonight, id: AnimalId, request: Request) -> Bool {
+  site_word(at_start, id).calls_for(request, tonight.wanted.get(id))
+}
+
+spec fn follows_site_word(now: Ledger, at_start: Ledger) -> Bool {
+  every id: AnimalId { now.knowledge(id) == site_word(at_start, id) }
+}
+
+// It may have more in doubt than that, as it does just before a change is sent.
+spec fn is_sure_only_on_site_word(now: Ledger, at_start: Ledger) -> Bool {
+  every id: AnimalId {
+    now.knowledge(id) is :in_doubt or now.knowledge(id) == site_word(at_start, id)
+  }
+}
+
+spec fn is_saved(now: Ledger) -> Bool {
+  last folder.save_state(_, saved) returned _ and identical(saved.ledger, now)
+}
+
+spec fn has_saved_changes(now: Ledger, at_start: Ledger) -> Bool {
+  is_saved(now) or (folder.save_state never called and identical(now, at_start))
+}
+
 pub fn push(
   path: Path,
   tonight: Tonight,
@@ -82,6 +115,40 @@ pub fn push(
   // A listing is only withdrawn once the site has said that it has it, in an earlier run or this.
   claim before ListingSite.withdraw(id) { was_acknowledged(state.ledger, id) }
 
+  // And it's only saved as acknowledged once the site has said so, which carries that rule on.
+  claim before folder.save_state(_, saved) {
+    every id: AnimalId {
+      if saved.ledger.is_surely_listed(id) {
+        was_acknowledged(state.ledger, id) or ListingSite.create(id) returned :done
+      }
+    }
+  }
+
+  claim never uses ListingSite except [call_site]
+  claim never uses call_site except [Run.attempt]
+
+  // Only what has changed is sent, and an animal that's in doubt is only looked up.
+  claim before call_site(id, request, _) { is_owed(state.ledger, tonight, id, request) }
+
+  // Wherever this run is cut off, the next one starts from no more than the site has said.
+  claim before folder.save_state(_, saved) { is_sure_only_on_site_word(saved.ledger, state.ledger) }
+
+  // No change is lost, and none is reported as sent unless the site has it.
+  claim every id: AnimalId {
+    is_in_step(state.ledger, tonight, id) or result.left.any(((owed, _)) => owed == id)
+  }
+
+  claim every (id, _) in result.sent { is_in_step(state.ledger, tonight, id) }
+
+  // A run that isn't stopped early leaves only what's owed, and saves all that it has learned.
+  claim if result.stop is none {
+    every (id, request) in result.left { is_owed(state.ledger, tonight, id, request) }
+  }
+
+  claim if result.stop is none {
+    last folder.save_state(_, saved) returned _ and follows_site_word(saved.ledger, state.ledger)
+  }
+
   var run = Run {
     path,
     site_url: state.site_url,
@@ -109,19 +176,35 @@ pub fn push(
 }
 
 fn Run.push_all(edit self, tonight: Tonight) {
+  claim before call_site(id, request, _) { is_owed(old @ledger, tonight, id, request) }
+  claim is_sure_only_on_site_word(@ledger, old @ledger)
+  claim if succeeds {
+    follows_site_word(@ledger, old @ledger) and is_saved(@ledger)
+  }
+
   // A wait that was worked out on resuming has to start counting, even if this run sends nothing.
   @save()
   for (id, _) in @ledger.backlog(tonight.wanted) {
     invariant only_withdraws_acknowledged(@ledger, old @ledger, tonight)
+    invariant follows_site_word(@ledger, old @ledger) and is_saved(@ledger)
 
     @push_animal(tonight, id)
   }
 }
 
 fn Run.push_animal(edit self, tonight: Tonight, id: AnimalId) {
+  claim before call_site(asked, request, _) { is_owed(old @ledger, tonight, asked, request) }
+  claim is_sure_only_on_site_word(@ledger, old @ledger)
+  claim if succeeds {
+    follows_site_word(@ledger, old @ledger) and has_saved_changes(@ledger, old @ledger)
+  }
+
+  claim if succeeds { only_withdraws_acknowledged(@ledger, old @ledger, tonight) }
+
   var unconfirmed_count = 0
   while @ledger.next_request(id, tonight.wanted) is some(request) {
     invariant only_withdraws_acknowledged(@ledger, old @ledger, tonight)
+    invariant follows_site_word(@ledger, old @ledger) and has_saved_changes(@ledger, old @ledger)
 
     @wait_for_turn()
     setback = @attempt(tonight, id, request) else continue
@@ -152,6 +235,22 @@ fn Run.wait_for_turn(edit self) {
 // Makes one request. The state is saved first as if the reply will be lost, which is how the next
 // run has to see it if this one dies.
 fn Run.attempt(edit self, tonight: Tonight, id: AnimalId, request: Request) -> Setback? {
+  proved require @ledger.knowledge(id).calls_for(request, tonight.wanted.get(id))
+  claim before call_site(asked, sending, _) {
+    asked == id
+      and sending == request
+      and call_site never called
+      and last folder.save_state(_, saved) returned _
+      and (request is :look_up or saved.ledger.in_doubt.has(id))
+  }
+
+  claim is_sure_only_on_site_word(@ledger, old @ledger)
+  claim if succeeds {
+    follows_site_word(@ledger, old @ledger) and is_saved(@ledger)
+  }
+
+  claim if succeeds { only_withdraws_acknowledged(@ledger, old @ledger, tonight) }
+
   folder.check_sheet_is_unchanged(@path, tonight)
   var photo: List<u8>? = none
   if request is :send(change) {
@@ -163,8 +262,8 @@ fn Run.attempt(edit self, tonight: Tonight, id: AnimalId, request: Request) -> S
   @pacer.begin_request()
   @save()
 
-  reply = call_site(id, request, photo)
-  @record_pace(reply)
+  Exchange { reply, ended_at, .. } = call_site(id, request, photo)
+  @record_pace(reply, ended_at)
   match (request, reply) {
     (:send(change), :done) => @ledger.acknowledge(id, change)
     (_, :has(listing)) => @ledger.observe(id, listing)
@@ -176,39 +275,7 @@ fn Run.attempt(edit self, tonight: Tonight, id: AnimalId, request: Request) -> S
   if reply is :failed(setback) { setback } else { none }
 }
 
-// What the site said to any kind of request.
-type Reply = done | has(Listing?) | failed(Setback)
-
-fn call_site(id: AnimalId, request: Request, photo: List<u8>?) -> Reply {
-  cut_off: Reply = :failed(:unconfirmed("the request was cut off"))
-  match request {
-    :send(:create(listing)) => match ListingSite.create(id, listing, photo) {
-      :done => :done
-      :failed(setback) => :failed(setback)
-      :timed_out | :canceled | :malformed => cut_off
-    }
-    :send(:update(patch)) => match ListingSite.update(id, patch, photo) {
-      :done => :done
-      :not_listed => :has(none)
-      :failed(setback) => :failed(setback)
-      :timed_out | :canceled | :malformed => cut_off
-    }
-    :send(:withdraw) => match ListingSite.withdraw(id) {
-      :done => :done
-      :failed(setback) => :failed(setback)
-      :timed_out | :canceled | :malformed => cut_off
-    }
-    :look_up => match ListingSite.look_up(id) {
-      :listed(listing) => :has(listing)
-      :not_listed => :has(none)
-      :failed(setback) => :failed(setback)
-      :timed_out | :canceled | :malformed => cut_off
-    }
-  }
-}
-
-fn Run.record_pace(edit self, reply: Reply) {
-  now = Clock.monotonic()
+fn Run.record_pace(edit self, reply: exchange.Reply, now: MonotonicTime) {
   if reply is :failed(:unconfirmed(_)) { return @pacer.abandon_request(now) }
   @pacer.end_request(now)
   if reply is :failed(:throttled(delay)) { @pacer.pause(now, delay) }

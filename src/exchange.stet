@@ -1,0 +1,123 @@
+// One request to the site and its reply, and what a series of those shows.
+import ./ledger { Knowledge, Request }
+import ./listings { AnimalId, Listing }
+import ./site { ListingSite, Setback }
+
+// What the site said to any kind of request.
+pub type Reply = done | has(Listing?) | failed(Setback)
+
+// `ended_at` is when the reply came, or when the syncer gave up on it.
+pub data Exchange { id: AnimalId, request: Request, reply: Reply, ended_at: MonotonicTime }
+
+pub spec fn so_far() -> [Exchange] { call_site.calls.filter_map(call => call.result) }
+
+// What's known of an animal's listing after these exchanges, going only by the site's replies.
+pub spec fn knowledge_after(exchanges: [Exchange], id: AnimalId, at_start: Knowledge) -> Knowledge {
+  latest = exchanges.last() else return at_start
+  earlier = knowledge_after(exchanges[..exchanges.size - 1], id, at_start)
+  if latest.id != id { return earlier }
+  match (earlier, latest.request, latest.reply) {
+    (_, _, :has(listing)) => :known(listing)
+    (:known(listing), :send(change), :done) => :known(listings.changed(listing, change))
+    (_, :send(_), :failed(:unconfirmed(_))) => :in_doubt
+    else => earlier
+  }
+}
+
+pub proof fn knowledge_carries_on(
+  first: [Exchange],
+  then: [Exchange],
+  id: AnimalId,
+  at_start: Knowledge,
+) {
+  about knowledge_after(first + then, id, at_start)
+  claim knowledge_after(first + then, id, at_start)
+    == knowledge_after(then, id, knowledge_after(first, id, at_start))
+
+  if then.size > 0 {
+    knowledge_carries_on(first, then[..then.size - 1], id, at_start)
+  }
+}
+
+pub fn call_site(id: AnimalId, request: Request, photo: List<u8>?) -> Exchange {
+  claim result.id == id and result.request == request
+
+  // It makes just the request that it's given, once.
+  claim ListingSite.create.calls.size == Int(request is :send(:create(_)))
+  claim ListingSite.update.calls.size == Int(request is :send(:update(_)))
+  claim ListingSite.withdraw.calls.size == Int(request is :send(:withdraw))
+  claim ListingSite.look_up.calls.size == Int(request is :look_up)
+  claim before ListingSite.create(to, listing, _) {
+    to == id and request == :send(:create(listing))
+  }
+
+  claim before ListingSite.update(to, patch, _) { to == id and request == :send(:update(patch)) }
+  claim before ListingSite.withdraw(to) { to == id }
+  claim before ListingSite.look_up(to) { to == id }
+
+  // The reply is the site's own. If none came, the request is unconfirmed.
+  claim every ListingSite.create(_, _, _) returned answer {
+    match answer {
+      :done => result.reply is :done
+      :failed(setback) => result.reply == :failed(setback)
+      else => result.reply is :failed(:unconfirmed(_))
+    }
+  }
+
+  claim every ListingSite.update(_, _, _) returned answer {
+    match answer {
+      :done => result.reply is :done
+      :not_listed => result.reply is :has(none)
+      :failed(setback) => result.reply == :failed(setback)
+      else => result.reply is :failed(:unconfirmed(_))
+    }
+  }
+
+  claim every ListingSite.withdraw(_) returned answer {
+    match answer {
+      :done => result.reply is :done
+      :failed(setback) => result.reply == :failed(setback)
+      else => result.reply is :failed(:unconfirmed(_))
+    }
+  }
+
+  claim every ListingSite.look_up(_) returned answer {
+    match answer {
+      :listed(listing) => result.reply == :has(listing)
+      :not_listed => result.reply is :has(none)
+      :failed(setback) => result.reply == :failed(setback)
+      else => result.reply is :failed(:unconfirmed(_))
+    }
+  }
+
+  reply = ask(id, request, photo)
+  Exchange { id, request, reply, ended_at: Clock.monotonic() }
+}
+
+fn ask(id: AnimalId, request: Request, photo: List<u8>?) -> Reply {
+  cut_off: Reply = :failed(:unconfirmed("the request was cut off"))
+  match request {
+    :send(:create(listing)) => match ListingSite.create(id, listing, photo) {
+      :done => :done
+      :failed(setback) => :failed(setback)
+      :timed_out | :canceled | :malformed => cut_off
+    }
+    :send(:update(patch)) => match ListingSite.update(id, patch, photo) {
+      :done => :done
+      :not_listed => :has(none)
+      :failed(setback) => :failed(setback)
+      :timed_out | :canceled | :malformed => cut_off
+    }
+    :send(:withdraw) => match ListingSite.withdraw(id) {
+      :done => :done
+      :failed(setback) => :failed(setback)
+      :timed_out | :canceled | :malformed => cut_off
+    }
+    :look_up => match ListingSite.look_up(id) {
+      :listed(listing) => :has(listing)
+      :not_listed => :has(none)
+      :failed(setback) => :failed(setback)
+      :timed_out | :canceled | :malformed => cut_off
+    }
+  }
+}
