@@ -11,6 +11,13 @@ pub data Exchange { id: AnimalId, request: Request, reply: Reply, ended_at: Mono
 
 pub spec fn so_far() -> [Exchange] { call_site.calls.filter_map(call => call.result) }
 
+// The site has refused a request about this animal, or left one unconfirmed.
+pub spec fn has_failed_on(id: AnimalId) -> Bool {
+  any call_site(asked, _, _) returned answer {
+    asked == id and answer.reply is :failed(:refused(_) | :unconfirmed(_))
+  }
+}
+
 // What's known of an animal's listing after these exchanges, going only by the site's replies.
 pub spec fn knowledge_after(exchanges: [Exchange], id: AnimalId, at_start: Knowledge) -> Knowledge {
   latest = exchanges.last() else return at_start

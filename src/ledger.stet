@@ -28,7 +28,7 @@ pub spec fn Ledger.knowledge(self, id: AnimalId) -> Knowledge {
   if @in_doubt.has(id) { :in_doubt } else { :known(@acknowledged.get(id)) }
 }
 
-spec fn Ledger.differs_only_at(self, id: AnimalId, earlier: Ledger) -> Bool {
+pub spec fn Ledger.differs_only_at(self, id: AnimalId, earlier: Ledger) -> Bool {
   every other: AnimalId { other == id or @knowledge(other) == earlier.knowledge(other) }
 }
 

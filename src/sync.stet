@@ -79,6 +79,11 @@ spec fn is_sure_only_on_site_word(now: Ledger, at_start: Ledger) -> Bool {
   }
 }
 
+spec fn is_done_or_explained(run: Run, tonight: Tonight, id: AnimalId) -> Bool {
+  run.ledger.knowledge(id) == :known(tonight.wanted.get(id))
+    or (run.reasons.has(id) and exchange.has_failed_on(id))
+}
+
 spec fn is_saved(now: Ledger) -> Bool {
   last folder.save_state(_, saved) returned _ and identical(saved.ledger, now)
 }
@@ -149,6 +154,11 @@ pub fn push(
     last folder.save_state(_, saved) returned _ and follows_site_word(saved.ledger, state.ledger)
   }
 
+  // Such a run has tried every animal, and only leaves one that the site failed on, saying why.
+  claim if result.stop is none {
+    every (id, _) in result.left { result.reasons.has(id) and exchange.has_failed_on(id) }
+  }
+
   var run = Run {
     path,
     site_url: state.site_url,
@@ -182,9 +192,18 @@ fn Run.push_all(edit self, tonight: Tonight) {
     follows_site_word(@ledger, old @ledger) and is_saved(@ledger)
   }
 
+  claim if succeeds {
+    every id: AnimalId { is_done_or_explained(self, tonight, id) }
+  }
+
   // A wait that was worked out on resuming has to start counting, even if this run sends nothing.
   @save()
-  for (id, _) in @ledger.backlog(tonight.wanted) {
+  backlog = @ledger.backlog(tonight.wanted)
+  for at, (id, _) in backlog {
+    invariant every other: AnimalId {
+      is_done_or_explained(self, tonight, other) or backlog[at..].any(((owed, _)) => owed == other)
+    }
+
     invariant only_withdraws_acknowledged(@ledger, old @ledger, tonight)
     invariant follows_site_word(@ledger, old @ledger) and is_saved(@ledger)
 
@@ -200,9 +219,13 @@ fn Run.push_animal(edit self, tonight: Tonight, id: AnimalId) {
   }
 
   claim if succeeds { only_withdraws_acknowledged(@ledger, old @ledger, tonight) }
+  claim if succeeds { is_done_or_explained(self, tonight, id) }
+  claim if succeeds { @ledger.differs_only_at(id, old @ledger) }
+  claim every other, _ in old @reasons { @reasons.has(other) }
 
   var unconfirmed_count = 0
   while @ledger.next_request(id, tonight.wanted) is some(request) {
+    invariant @ledger.differs_only_at(id, old @ledger)
     invariant only_withdraws_acknowledged(@ledger, old @ledger, tonight)
     invariant follows_site_word(@ledger, old @ledger) and has_saved_changes(@ledger, old @ledger)
 
@@ -250,6 +273,8 @@ fn Run.attempt(edit self, tonight: Tonight, id: AnimalId, request: Request) -> S
   }
 
   claim if succeeds { only_withdraws_acknowledged(@ledger, old @ledger, tonight) }
+  claim @ledger.differs_only_at(id, old @ledger)
+  claim if succeeds and result is some(:refused(_) | :unconfirmed(_)) { exchange.has_failed_on(id) }
 
   folder.check_sheet_is_unchanged(@path, tonight)
   var photo: List<u8>? = none
