@@ -41,7 +41,7 @@ pub type Pacer {
 pub fn Pacer.resume(limit: Limit, saved: SavedPace, now: Now) -> Pacer {
   // If the clock has been set back, assume that no time has passed.
   wall = max(now.wall, saved.saved_at)
-  var earlier = saved.requests.sorted().map(at => now.monotonic + (at - wall))
+  var earlier = saved.requests.map(at => now.monotonic + (at - wall))
   var paused_until = now.monotonic + (saved.paused_until - wall)
 
   // The last run died during a request, perhaps only a moment ago.
@@ -53,7 +53,12 @@ pub fn Pacer.resume(limit: Limit, saved: SavedPace, now: Now) -> Pacer {
   // The margin allows for a site whose clock is coarser or slower than ours.
   per = limit.per + min(limit.per / 10, 1s)
   var pacer = Pacer { limit: rate_limit.WindowLimit { n: limit.requests, per }, paused_until }
+  earlier.sort()
   for at in earlier.last_items(limit.requests) { pacer.count(at) }
+
+  // The window only has room for the latest, but the next run's limit may be higher than this
+  // one's.
+  pacer.counted = earlier
   pacer
 }
 

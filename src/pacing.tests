@@ -43,6 +43,13 @@ test "a lower limit applies to the last run's requests" {
   expect Pacer.resume(two_a_minute, saved, start).wait_at(start) == 41s
 }
 
+test "a run with a lower limit doesn't make the next one forget requests" {
+  start = read_clocks()
+  saved = SavedPace { requests: [40s, 30s].map(age => start.wall - age) }
+  saved_again = Pacer.resume(Limit { requests: 1, per: 1m }, saved, start).saved(start)
+  expect Pacer.resume(two_a_minute, saved_again, start).wait_at(start) == 21s
+}
+
 type Ending = answered | unanswered | crashed
 type FewRequests = Int where 1 <= it <= 4
 data Trip { seconds_on_the_way: Int where 0 <= it <= 60, ending: Ending, starts_new_run: Bool }
