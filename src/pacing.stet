@@ -1,7 +1,8 @@
 // Decides when the next request may be sent, under the site's limit and its throttles. Both carry
 // over from one run to the next.
 import json { Json }
-import rate_limit
+import rate_limit { micros_of }
+import ./traffic { Traffic, is_far_off, load }
 
 // How long the site may still act on a request after the syncer has given up on its reply.
 pub const settling_time = 1m
@@ -31,14 +32,32 @@ pub SavedPace is Json
 // The site counts a request when it arrives, which the syncer can't see. So a request is counted
 // here at the latest time that it could have arrived.
 pub type Pacer {
-  limit: rate_limit.WindowLimit,
+  pub readonly limit: Limit,
+  window_limit: rate_limit.WindowLimit,  // This is `limit` with a margin.
   window: rate_limit.Window = rate_limit.Window.new(),
   counted: List<MonotonicTime> = [],  // A Window can't be saved, so it's rebuilt from these.
   paused_until: MonotonicTime,
   is_request_open: Bool = false,
 }
+  claim @window_limit.n == @limit.requests and @window_limit.per >= @limit.per
+  claim @window.is_well_formed(@window_limit)
+  claim @window.last_seen_micros() <= micros_of(@paused_until)
+
+  // The window never has room when the requests that were counted leave none.
+  claim every now: MonotonicTime {
+    if now >= @paused_until {
+      @window.used_at(@window_limit, micros_of(now))
+        >= min(load(@counted, @window_limit.per, now), @window_limit.n)
+    }
+  }
+
+pub spec fn Pacer.traffic(self) -> Traffic {
+  Traffic { requests: @counted, pauses: [@paused_until] }
+}
 
 pub fn Pacer.resume(limit: Limit, saved: SavedPace, now: Now) -> Pacer {
+  claim result.limit == limit
+
   // If the clock has been set back, assume that no time has passed.
   wall = max(now.wall, saved.saved_at)
   var earlier = saved.requests.map(at => now.monotonic + (at - wall))
@@ -52,9 +71,22 @@ pub fn Pacer.resume(limit: Limit, saved: SavedPace, now: Now) -> Pacer {
 
   // The margin allows for a site whose clock is coarser or slower than ours.
   per = limit.per + min(limit.per / 10, 1s)
-  var pacer = Pacer { limit: rate_limit.WindowLimit { n: limit.requests, per }, paused_until }
+  window_limit = rate_limit.WindowLimit { n: limit.requests, per }
+  var pacer = Pacer { limit, window_limit, paused_until }
   earlier.sort()
-  for at in earlier.last_items(limit.requests) { pacer.count(at) }
+  latest = earlier.last_items(limit.requests)
+  for i, at in latest {
+    invariant pacer.counted == latest[..i] and pacer.paused_until >= paused_until
+    invariant pacer.limit == limit and pacer.window_limit == window_limit
+
+    pacer.count(at)
+  }
+
+  prove every later: MonotonicTime {
+    load(latest, per, later) >= min(load(earlier, per, later), limit.requests)
+  } by {
+    traffic.latest_fill_the_window(earlier, latest.size, per, later)
+  }
 
   // The window only has room for the latest, but the next run's limit may be higher than this
   // one's.
@@ -63,7 +95,7 @@ pub fn Pacer.resume(limit: Limit, saved: SavedPace, now: Now) -> Pacer {
 }
 
 pub fn Pacer.saved(self, now: Now) -> SavedPace {
-  recent = @counted.filter(at => at + @limit.per > now.monotonic)
+  recent = @counted.filter(at => at + @window_limit.per > now.monotonic)
   SavedPace {
     saved_at: now.wall,
     requests: recent.map(at => now.wall + (at - now.monotonic)),
@@ -72,13 +104,38 @@ pub fn Pacer.saved(self, now: Now) -> SavedPace {
   }
 }
 
+pub fn Pacer.has_turn(self, now: MonotonicTime) -> Bool {
+  claim if result { @traffic().allows(@limit, now) }
+
+  now >= @paused_until and @window.remaining(@window_limit, now) > 0
+}
+
 // Returns the earliest time, from `now` on, at which a request may be sent.
 pub fn Pacer.next_turn(self, now: MonotonicTime) -> MonotonicTime {
   claim result >= now and result >= @paused_until
+  claim if not is_far_off(max(now, @paused_until)) { @has_turn(result) }
+  claim every sooner: MonotonicTime {
+    if now <= sooner < result { not @has_turn(sooner) }
+  }
 
   unpaused = max(now, @paused_until)
-  if @window.remaining(@limit, unpaused) > 0 { return unpaused }
-  unpaused + @window.time_until_refill(@limit, unpaused)
+  if @window.remaining(@window_limit, unpaused) > 0 { return unpaused }
+  proof rate_limit.refill_time_is_earliest(
+    @window,
+    @window_limit,
+    unpaused,
+    micros_of(unpaused) + @window.micros_until_refill(@window_limit, unpaused),
+  )
+  prove every sooner: MonotonicTime {
+    if unpaused <= sooner
+        and (sooner - unpaused).micros() < @window.micros_until_refill(@window_limit, unpaused) {
+      not @has_turn(sooner)
+    }
+  } by {
+    rate_limit.refill_time_is_earliest(@window, @window_limit, unpaused, micros_of(sooner))
+  }
+
+  unpaused + @window.time_until_refill(@window_limit, unpaused)
 }
 
 // Save the pace after this and before sending, so that a crash can't hide the request.
@@ -99,10 +156,26 @@ pub fn Pacer.abandon_request(edit self, now: MonotonicTime) {
 // A throttle that names no delay is given a whole period, after which the allowance is full again.
 // One that names 0 gets a second, so that it can't keep the syncer in a tight loop.
 pub fn Pacer.pause(edit self, now: MonotonicTime, delay: Duration?) {
-  @paused_until = max(@paused_until, now + max(delay else @limit.per, 1s))
+  @paused_until = max(@paused_until, now + max(delay else @window_limit.per, 1s))
 }
 
 fn Pacer.count(edit self, at: MonotonicTime) {
-  :allowed = @window.try_take(@limit, at) else panic("a request is only sent when it has a turn")
+  claim @counted == old @counted + [at] and @paused_until == max(old @paused_until, at)
+  claim @limit == old @limit and @window_limit == old @window_limit
+
+  spec before = @window
+  :allowed =
+    @window.try_take(@window_limit, at) else panic("a request is only sent when it has a turn")
+  proof rate_limit.take_keeps_well_formed(before, @window, @window_limit, at, 1)
+  prove every now: MonotonicTime {
+    if now >= max(at, @paused_until) {
+      @window.used_at(@window_limit, micros_of(now))
+        >= before.used_at(@window_limit, micros_of(now)) + Int(now - at < @window_limit.per)
+    }
+  } by {
+    rate_limit.take_counts_once(before, @window, @window_limit, at, 1, micros_of(now))
+  }
+
   @counted.push(at)
+  @paused_until = max(@paused_until, at)
 }
