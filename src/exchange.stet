@@ -1,7 +1,9 @@
 // One request to the site and its reply, and what a series of those shows.
 import ./ledger { Knowledge, Request }
 import ./listings { AnimalId, Listing }
+import ./pacing { Limit, read_clocks, settling_time }
 import ./site { ListingSite, Setback }
+import ./traffic { Traffic }
 
 // What the site said to any kind of request.
 pub type Reply = done | has(Listing?) | failed(Setback)
@@ -46,6 +48,27 @@ pub proof fn knowledge_carries_on(
   }
 }
 
+// The latest time at which the request could reach the site.
+pub spec fn Exchange.latest_arrival(self) -> MonotonicTime {
+  if @reply is :failed(:unconfirmed(_)) { @ended_at + settling_time } else { @ended_at }
+}
+
+// Nothing may be sent during a throttle's delay, or while this request may still be on its way.
+pub spec fn Exchange.pause_end(self, limit: Limit) -> MonotonicTime {
+  if @reply is :failed(:throttled(delay)) {
+    @ended_at + (delay else limit.per)
+  } else {
+    @latest_arrival()
+  }
+}
+
+pub spec fn traffic_after(exchanges: [Exchange], at_start: Traffic, limit: Limit) -> Traffic {
+  Traffic {
+    requests: at_start.requests + exchanges.map(past => past.latest_arrival()),
+    pauses: at_start.pauses + exchanges.map(past => past.pause_end(limit)),
+  }
+}
+
 pub fn call_site(id: AnimalId, request: Request, photo: List<u8>?) -> Exchange {
   claim result.id == id and result.request == request
 
@@ -54,13 +77,21 @@ pub fn call_site(id: AnimalId, request: Request, photo: List<u8>?) -> Exchange {
   claim ListingSite.update.calls.size == Int(request is :send(:update(_)))
   claim ListingSite.withdraw.calls.size == Int(request is :send(:withdraw))
   claim ListingSite.look_up.calls.size == Int(request is :look_up)
-  claim before ListingSite.create(to, listing, _) {
-    to == id and request == :send(:create(listing))
+  claim before ListingSite.create(to, listing, bytes) {
+    to == id and request == :send(:create(listing)) and bytes == photo
   }
 
-  claim before ListingSite.update(to, patch, _) { to == id and request == :send(:update(patch)) }
+  claim before ListingSite.update(to, patch, bytes) {
+    to == id and request == :send(:update(patch)) and bytes == photo
+  }
+
   claim before ListingSite.withdraw(to) { to == id }
   claim before ListingSite.look_up(to) { to == id }
+
+  // The time is read once the request is over.
+  claim last read_clocks returned now and now.monotonic == result.ended_at
+  claim before read_clocks { ask returned _ }
+  claim never uses ListingSite except [ask]
 
   // The reply is the site's own. If none came, the request is unconfirmed.
   claim every ListingSite.create(_, _, _) returned answer {
@@ -98,7 +129,7 @@ pub fn call_site(id: AnimalId, request: Request, photo: List<u8>?) -> Exchange {
   }
 
   reply = ask(id, request, photo)
-  Exchange { id, request, reply, ended_at: Clock.monotonic() }
+  Exchange { id, request, reply, ended_at: read_clocks().monotonic }
 }
 
 fn ask(id: AnimalId, request: Request, photo: List<u8>?) -> Reply {

@@ -18,7 +18,11 @@ pub data Limit { requests: RequestCount, per: Period }
 // next run.
 pub data Now { wall: Moment, monotonic: MonotonicTime }
 
-pub fn read_clocks() -> Now { Now { wall: Clock.now(), monotonic: Clock.monotonic() } }
+pub fn read_clocks() -> Now {
+  claim Clock.now returned result.wall and Clock.monotonic returned result.monotonic
+
+  Now { wall: Clock.now(), monotonic: Clock.monotonic() }
+}
 
 pub data SavedPace {
   saved_at: Moment = Moment.epoch(),
@@ -28,6 +32,16 @@ pub data SavedPace {
 }
 
 pub SavedPace is Json
+
+// What a saved pace means to a run that starts at `now`. A request that was open may still arrive.
+pub spec fn SavedPace.traffic(self, now: Now) -> Traffic {
+  wall = max(now.wall, @saved_at)
+  open: [MonotonicTime] = if @is_request_open { [now.monotonic + settling_time] } else { [] }
+  Traffic {
+    requests: @requests.map(at => now.monotonic + (at - wall)) + open,
+    pauses: [now.monotonic + (@paused_until - wall)] + open,
+  }
+}
 
 // The site counts a request when it arrives, which the syncer can't see. So a request is counted
 // here at the latest time that it could have arrived.
@@ -51,12 +65,13 @@ pub type Pacer {
     }
   }
 
-pub spec fn Pacer.traffic(self) -> Traffic {
-  Traffic { requests: @counted, pauses: [@paused_until] }
+// It has counted each of those requests, and is paused for as long as any of those pauses.
+pub spec fn Pacer.accounts_for(self, actual: Traffic) -> Bool {
+  is_permutation(@counted, actual.requests) and every end in actual.pauses { end <= @paused_until }
 }
 
 pub fn Pacer.resume(limit: Limit, saved: SavedPace, now: Now) -> Pacer {
-  claim result.limit == limit
+  claim result.limit == limit and result.accounts_for(saved.traffic(now))
 
   // If the clock has been set back, assume that no time has passed.
   wall = max(now.wall, saved.saved_at)
@@ -105,7 +120,9 @@ pub fn Pacer.saved(self, now: Now) -> SavedPace {
 }
 
 pub fn Pacer.has_turn(self, now: MonotonicTime) -> Bool {
-  claim if result { @traffic().allows(@limit, now) }
+  claim every actual: Traffic {
+    if result and @accounts_for(actual) { actual.allows(@limit, now) }
+  }
 
   now >= @paused_until and @window.remaining(@window_limit, now) > 0
 }

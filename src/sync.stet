@@ -1,13 +1,16 @@
 // One run of the syncer. It sends one request at a time, and saves its state before and after each.
+part sync_proofs
+
 import io
 import tasks
 import ./exchange { Exchange, call_site }
 import ./folder { State, Tonight }
 import ./ledger { Knowledge, Ledger, Request }
 import ./listings { AnimalId, Change, Listing }
-import ./pacing { Limit, Pacer }
+import ./pacing { Limit, Pacer, read_clocks }
 import ./records
 import ./site { ListingSite, Setback }
+import ./traffic { Traffic }
 
 // After this many unconfirmed requests, an animal is left so that the others get their turn.
 const max_unconfirmed = 3
@@ -38,7 +41,9 @@ type Run {
   wait_left: Duration,
   attempted: Map<AnimalId, Change> = Map(),
   reasons: Map<AnimalId, Text> = Map(),
+  traffic: ProofOnly<Traffic>,  // All that the site may have had, from this run and earlier ones.
 }
+  claim @pacer.accounts_for(@traffic)
 
 spec fn is_off_hold(tonight: Tonight, id: AnimalId) -> Bool {
   tonight.records.get(id) is some(animal) and animal.status is not :hold
@@ -46,13 +51,6 @@ spec fn is_off_hold(tonight: Tonight, id: AnimalId) -> Bool {
 
 spec fn was_acknowledged(at_start: Ledger, id: AnimalId) -> Bool {
   at_start.is_surely_listed(id) or ListingSite.look_up(id) returned :listed(_)
-}
-
-// Each listing that the ledger would withdraw is one that the site has acknowledged.
-spec fn only_withdraws_acknowledged(now: Ledger, at_start: Ledger, tonight: Tonight) -> Bool {
-  every id: AnimalId {
-    if now.is_surely_listed(id) and not tonight.wanted.has(id) { was_acknowledged(at_start, id) }
-  }
 }
 
 // What's known of an animal's listing, from the state at the start and the site's replies since.
@@ -68,10 +66,6 @@ spec fn is_owed(at_start: Ledger, tonight: Tonight, id: AnimalId, request: Reque
   site_word(at_start, id).calls_for(request, tonight.wanted.get(id))
 }
 
-spec fn follows_site_word(now: Ledger, at_start: Ledger) -> Bool {
-  every id: AnimalId { now.knowledge(id) == site_word(at_start, id) }
-}
-
 // It may have more in doubt than that, as it does just before a change is sent.
 spec fn is_sure_only_on_site_word(now: Ledger, at_start: Ledger) -> Bool {
   every id: AnimalId {
@@ -79,17 +73,27 @@ spec fn is_sure_only_on_site_word(now: Ledger, at_start: Ledger) -> Bool {
   }
 }
 
-spec fn is_done_or_explained(run: Run, tonight: Tonight, id: AnimalId) -> Bool {
-  run.ledger.knowledge(id) == :known(tonight.wanted.get(id))
-    or (run.reasons.has(id) and exchange.has_failed_on(id))
+// Each listing that it has as acknowledged is one that the site has said it has.
+spec fn is_vouched_for(now: Ledger, at_start: Ledger, tonight: Tonight) -> Bool {
+  every id: AnimalId {
+    if now.is_surely_listed(id) {
+      was_acknowledged(at_start, id)
+        or (tonight.wanted.has(id) and ListingSite.create(id) returned :done)
+    }
+  }
 }
 
-spec fn is_saved(now: Ledger) -> Bool {
-  last folder.save_state(_, saved) returned _ and identical(saved.ledger, now)
+spec fn follows_site_word(now: Ledger, at_start: Ledger) -> Bool {
+  every id: AnimalId { now.knowledge(id) == site_word(at_start, id) }
 }
 
-spec fn has_saved_changes(now: Ledger, at_start: Ledger) -> Bool {
-  is_saved(now) or (folder.save_state never called and identical(now, at_start))
+spec fn traffic_since(at_start: Traffic, limit: Limit) -> Traffic {
+  exchange.traffic_after(exchange.so_far(), at_start, limit)
+}
+
+// The clock has reached a time at which the limit has room, and every pause has ended.
+spec fn is_turn_due(at_start: Traffic, limit: Limit) -> Bool {
+  any read_clocks returned now { traffic_since(at_start, limit).allows(limit, now.monotonic) }
 }
 
 pub fn push(
@@ -121,13 +125,7 @@ pub fn push(
   claim before ListingSite.withdraw(id) { was_acknowledged(state.ledger, id) }
 
   // And it's only saved as acknowledged once the site has said so, which carries that rule on.
-  claim before folder.save_state(_, saved) {
-    every id: AnimalId {
-      if saved.ledger.is_surely_listed(id) {
-        was_acknowledged(state.ledger, id) or ListingSite.create(id) returned :done
-      }
-    }
-  }
+  claim before folder.save_state(_, saved) { is_vouched_for(saved.ledger, state.ledger, tonight) }
 
   claim never uses ListingSite except [call_site]
   claim never uses call_site except [Run.attempt]
@@ -159,12 +157,19 @@ pub fn push(
     every (id, _) in result.left { result.reasons.has(id) and exchange.has_failed_on(id) }
   }
 
+  // Each request waits for its turn under the limit, and for every throttle's delay.
+  claim before call_site(_, _, _) {
+    any read_clocks returned start { is_turn_due(state.pace.traffic(start), limit) }
+  }
+
+  start = read_clocks()
   var run = Run {
     path,
     site_url: state.site_url,
     ledger: state.ledger,
-    pacer: Pacer.resume(limit, state.pace, pacing.read_clocks()),
+    pacer: Pacer.resume(limit, state.pace, start),
     wait_left: max_wait,
+    traffic: proof_only(state.pace.traffic(start)),
   }
 
   var stop: Stop? = none
@@ -186,48 +191,40 @@ pub fn push(
 }
 
 fn Run.push_all(edit self, tonight: Tonight) {
-  claim before call_site(id, request, _) { is_owed(old @ledger, tonight, id, request) }
+  claim before call_site(id, request, _) { (old self).may_send(tonight, id, request) }
+  claim before folder.save_state(_, saved) { (old self).may_save(tonight, saved) }
   claim is_sure_only_on_site_word(@ledger, old @ledger)
+  claim if succeeds { @has_kept_up(tonight, old self) and is_saved(@ledger) }
   claim if succeeds {
-    follows_site_word(@ledger, old @ledger) and is_saved(@ledger)
-  }
-
-  claim if succeeds {
-    every id: AnimalId { is_done_or_explained(self, tonight, id) }
+    every id: AnimalId { @is_done_or_explained(tonight, id) }
   }
 
   // A wait that was worked out on resuming has to start counting, even if this run sends nothing.
   @save()
   backlog = @ledger.backlog(tonight.wanted)
   for at, (id, _) in backlog {
+    invariant @has_kept_up(tonight, old self) and is_saved(@ledger)
     invariant every other: AnimalId {
-      is_done_or_explained(self, tonight, other) or backlog[at..].any(((owed, _)) => owed == other)
+      @is_done_or_explained(tonight, other) or backlog[at..].any(((owed, _)) => owed == other)
     }
-
-    invariant only_withdraws_acknowledged(@ledger, old @ledger, tonight)
-    invariant follows_site_word(@ledger, old @ledger) and is_saved(@ledger)
 
     @push_animal(tonight, id)
   }
 }
 
 fn Run.push_animal(edit self, tonight: Tonight, id: AnimalId) {
-  claim before call_site(asked, request, _) { is_owed(old @ledger, tonight, asked, request) }
+  claim before call_site(asked, request, _) { (old self).may_send(tonight, asked, request) }
+  claim before folder.save_state(_, saved) { (old self).may_save(tonight, saved) }
   claim is_sure_only_on_site_word(@ledger, old @ledger)
   claim if succeeds {
-    follows_site_word(@ledger, old @ledger) and has_saved_changes(@ledger, old @ledger)
+    @has_kept_up(tonight, old self) and @is_done_or_explained(tonight, id)
   }
 
-  claim if succeeds { only_withdraws_acknowledged(@ledger, old @ledger, tonight) }
-  claim if succeeds { is_done_or_explained(self, tonight, id) }
-  claim if succeeds { @ledger.differs_only_at(id, old @ledger) }
-  claim every other, _ in old @reasons { @reasons.has(other) }
+  claim if succeeds { @has_only_touched(id, old self) }
 
   var unconfirmed_count = 0
   while @ledger.next_request(id, tonight.wanted) is some(request) {
-    invariant @ledger.differs_only_at(id, old @ledger)
-    invariant only_withdraws_acknowledged(@ledger, old @ledger, tonight)
-    invariant follows_site_word(@ledger, old @ledger) and has_saved_changes(@ledger, old @ledger)
+    invariant @has_kept_up(tonight, old self) and @has_only_touched(id, old self)
 
     @wait_for_turn()
     setback = @attempt(tonight, id, request) else continue
@@ -244,15 +241,24 @@ fn Run.push_animal(edit self, tonight: Tonight, id: AnimalId) {
 }
 
 fn Run.wait_for_turn(edit self) {
-  now = pacing.read_clocks()
-  wait = @pacer.next_turn(now.monotonic) - now.monotonic
-  if wait > @wait_left { fail Stop.out_of_time(now.wall + wait) }
-  @wait_left -= wait
-  if wait > max_silent_wait {
-    io.print_error("Waiting {wait.seconds()} seconds before the next request. Ctrl-C is safe.")
+  claim if succeeds {
+    any read_clocks returned now { @traffic.allows(@pacer.limit, now.monotonic) }
   }
 
-  if tasks.sleep(wait) is not :woke { fail Stop.interrupted }
+  loop {
+    now = read_clocks()
+    wait = @pacer.next_turn(now.monotonic) - now.monotonic
+    if wait > @wait_left { fail Stop.out_of_time(now.wall + wait) }
+    @wait_left -= wait
+    if wait > max_silent_wait {
+      io.print_error("Waiting {wait.seconds()} seconds before the next request. Ctrl-C is safe.")
+    }
+
+    if tasks.sleep(wait) is not :woke { fail Stop.interrupted }
+
+    // It's the clock that decides, so that the limit doesn't rest on how long a sleep lasts.
+    if @pacer.has_turn(read_clocks().monotonic) { return }
+  }
 }
 
 // Makes one request. The state is saved first as if the reply will be lost, which is how the next
@@ -267,13 +273,12 @@ fn Run.attempt(edit self, tonight: Tonight, id: AnimalId, request: Request) -> S
       and (request is :look_up or saved.ledger.in_doubt.has(id))
   }
 
+  claim before folder.save_state(_, saved) { (old self).may_save(tonight, saved) }
   claim is_sure_only_on_site_word(@ledger, old @ledger)
   claim if succeeds {
-    follows_site_word(@ledger, old @ledger) and is_saved(@ledger)
+    @has_kept_up(tonight, old self) and @has_only_touched(id, old self)
   }
 
-  claim if succeeds { only_withdraws_acknowledged(@ledger, old @ledger, tonight) }
-  claim @ledger.differs_only_at(id, old @ledger)
   claim if succeeds and result is some(:refused(_) | :unconfirmed(_)) { exchange.has_failed_on(id) }
 
   folder.check_sheet_is_unchanged(@path, tonight)
@@ -287,8 +292,9 @@ fn Run.attempt(edit self, tonight: Tonight, id: AnimalId, request: Request) -> S
   @pacer.begin_request()
   @save()
 
-  Exchange { reply, ended_at, .. } = call_site(id, request, photo)
-  @record_pace(reply, ended_at)
+  answer = call_site(id, request, photo)
+  reply = answer.reply
+  @record_pace(answer)
   match (request, reply) {
     (:send(change), :done) => @ledger.acknowledge(id, change)
     (_, :has(listing)) => @ledger.observe(id, listing)
@@ -300,14 +306,19 @@ fn Run.attempt(edit self, tonight: Tonight, id: AnimalId, request: Request) -> S
   if reply is :failed(setback) { setback } else { none }
 }
 
-fn Run.record_pace(edit self, reply: exchange.Reply, now: MonotonicTime) {
-  if reply is :failed(:unconfirmed(_)) { return @pacer.abandon_request(now) }
-  @pacer.end_request(now)
-  if reply is :failed(:throttled(delay)) { @pacer.pause(now, delay) }
+fn Run.record_pace(edit self, answer: Exchange) {
+  if answer.reply is :failed(:unconfirmed(_)) {
+    @pacer.abandon_request(answer.ended_at)
+  } else {
+    @pacer.end_request(answer.ended_at)
+  }
+
+  if answer.reply is :failed(:throttled(delay)) { @pacer.pause(answer.ended_at, delay) }
+  @traffic = proof_only(exchange.traffic_after([answer], @traffic, @pacer.limit))
 }
 
 fn Run.save(self) {
-  pace = @pacer.saved(pacing.read_clocks())
+  pace = @pacer.saved(read_clocks())
   state = State { site_url: @site_url, ledger: @ledger, pace }
 
   // A reply that came just before Ctrl-C still has to be saved.
