@@ -63,10 +63,39 @@ pub spec fn Exchange.pause_end(self, limit: Limit) -> MonotonicTime {
 }
 
 pub spec fn traffic_after(exchanges: [Exchange], at_start: Traffic, limit: Limit) -> Traffic {
+  opaque
   Traffic {
     requests: at_start.requests + exchanges.map(past => past.latest_arrival()),
     pauses: at_start.pauses + exchanges.map(past => past.pause_end(limit)),
   }
+}
+
+pub proof fn traffic_carries_on(
+  first: [Exchange],
+  then: [Exchange],
+  at_start: Traffic,
+  limit: Limit,
+) {
+  about traffic_after(first + then, at_start, limit)
+  claim identical(
+    traffic_after(first + then, at_start, limit),
+    traffic_after(then, traffic_after(first, at_start, limit), limit),
+  )
+}
+
+// A run that starts from a pace that covers the real traffic still covers it after its own
+// requests. So what it allows the real traffic allows too, and what it saves covers every run so
+// far.
+pub proof fn covering_lasts(
+  exchanges: [Exchange],
+  believed: Traffic,
+  actual: Traffic,
+  limit: Limit,
+  start: MonotonicTime,
+) {
+  require believed.covers(actual, limit.per, start)
+  claim traffic_after(exchanges, believed, limit)
+    .covers(traffic_after(exchanges, actual, limit), limit.per, start)
 }
 
 pub fn call_site(id: AnimalId, request: Request, photo: List<u8>?) -> Exchange {

@@ -18,6 +18,10 @@ pub data Limit { requests: RequestCount, per: Period }
 // next run.
 pub data Now { wall: Moment, monotonic: MonotonicTime }
 
+spec fn Now.is_far_off(self) -> Bool {
+  traffic.is_far_off(@monotonic) or @wall.micros().abs() > 1 << 56
+}
+
 pub fn read_clocks() -> Now {
   claim Clock.now returned result.wall and Clock.monotonic returned result.monotonic
 
@@ -33,13 +37,52 @@ pub data SavedPace {
 
 pub SavedPace is Json
 
-// What a saved pace means to a run that starts at `now`. A request that was open may still arrive.
-pub spec fn SavedPace.traffic(self, now: Now) -> Traffic {
+// The requests that had ended and the pause, as seen from `now`.
+spec fn SavedPace.past_traffic(self, now: Now) -> Traffic {
   wall = max(now.wall, @saved_at)
-  open: [MonotonicTime] = if @is_request_open { [now.monotonic + settling_time] } else { [] }
   Traffic {
-    requests: @requests.map(at => now.monotonic + (at - wall)) + open,
-    pauses: [now.monotonic + (@paused_until - wall)] + open,
+    requests: @requests.map(at => now.monotonic + (at - wall)),
+    pauses: [now.monotonic + (@paused_until - wall)],
+  }
+}
+
+// Adds the request that was open, if any, which the site may get for a while after `cut_off`.
+spec fn SavedPace.with_open_request(self, past: Traffic, cut_off: MonotonicTime) -> Traffic {
+  open: [MonotonicTime] = if @is_request_open { [cut_off + settling_time] } else { [] }
+  Traffic { requests: past.requests + open, pauses: past.pauses + open }
+}
+
+// What a saved pace means to a run that starts at `now`.
+pub spec fn SavedPace.traffic(self, now: Now) -> Traffic {
+  @with_open_request(@past_traffic(now), now.monotonic)
+}
+
+// It was saved at `now`, with every request and pause that still matters.
+pub spec fn SavedPace.remembers(self, actual: Traffic, per: Duration, now: Now) -> Bool {
+  opaque
+  @saved_at == now.wall
+    and (now.is_far_off() or @past_traffic(now).covers(actual, per, now.monotonic))
+}
+
+// A later run goes by all that an earlier one saved, and by the request that it died during, as
+// long as the wall clock hasn't jumped forward in between.
+pub proof fn next_run_forgets_nothing(
+  saved: SavedPace,
+  actual: Traffic,
+  per: Duration,
+  then: Now,
+  died_at: MonotonicTime,
+  later: Now,
+) {
+  require saved.remembers(actual, per, then), not then.is_far_off()
+  require then.monotonic <= died_at <= later.monotonic
+  require later.wall - then.wall <= later.monotonic - then.monotonic
+  claim saved.traffic(later).covers(saved.with_open_request(actual, died_at), per, later.monotonic)
+
+  unfold saved.remembers(actual, per, then)
+  prove every now: MonotonicTime {
+    load(saved.past_traffic(later).requests, per, now)
+      >= load(saved.past_traffic(then).requests, per, now)
   }
 }
 
@@ -110,6 +153,11 @@ pub fn Pacer.resume(limit: Limit, saved: SavedPace, now: Now) -> Pacer {
 }
 
 pub fn Pacer.saved(self, now: Now) -> SavedPace {
+  claim result.is_request_open == @is_request_open
+  claim every actual: Traffic {
+    if @accounts_for(actual) { result.remembers(actual, @limit.per, now) }
+  }
+
   recent = @counted.filter(at => at + @window_limit.per > now.monotonic)
   SavedPace {
     saved_at: now.wall,

@@ -7,7 +7,7 @@ import ./exchange { Exchange, call_site }
 import ./folder { State, Tonight }
 import ./ledger { Knowledge, Ledger, Request }
 import ./listings { AnimalId, Change, Listing }
-import ./pacing { Limit, Pacer, read_clocks }
+import ./pacing { Limit, Pacer, SavedPace, read_clocks }
 import ./records
 import ./site { ListingSite, Setback }
 import ./traffic { Traffic }
@@ -96,6 +96,12 @@ spec fn is_turn_due(at_start: Traffic, limit: Limit) -> Bool {
   any read_clocks returned now { traffic_since(at_start, limit).allows(limit, now.monotonic) }
 }
 
+spec fn is_pace_complete(saved: SavedPace, at_start: Traffic, limit: Limit) -> Bool {
+  any read_clocks returned now {
+    saved.remembers(traffic_since(at_start, limit), limit.per, now)
+  }
+}
+
 pub fn push(
   path: Path,
   tonight: Tonight,
@@ -160,6 +166,13 @@ pub fn push(
   // Each request waits for its turn under the limit, and for every throttle's delay.
   claim before call_site(_, _, _) {
     any read_clocks returned start { is_turn_due(state.pace.traffic(start), limit) }
+  }
+
+  // Each state that's saved has those requests and throttles, and the earlier runs' too.
+  claim before folder.save_state(_, saved) {
+    any read_clocks returned start {
+      is_pace_complete(saved.pace, state.pace.traffic(start), limit)
+    }
   }
 
   start = read_clocks()
@@ -270,6 +283,7 @@ fn Run.attempt(edit self, tonight: Tonight, id: AnimalId, request: Request) -> S
       and sending == request
       and call_site never called
       and last folder.save_state(_, saved) returned _
+      and saved.pace.is_request_open
       and (request is :look_up or saved.ledger.in_doubt.has(id))
   }
 

@@ -9,6 +9,7 @@ spec fn Run.may_send(self, tonight: Tonight, id: AnimalId, request: Request) -> 
 spec fn Run.may_save(self, tonight: Tonight, saved: State) -> Bool {
   is_sure_only_on_site_word(saved.ledger, @ledger)
     and is_vouched_for(saved.ledger, @ledger, tonight)
+    and is_pace_complete(saved.pace, @traffic, @pacer.limit)
 }
 
 spec fn is_saved(now: Ledger) -> Bool {
@@ -22,7 +23,7 @@ spec fn Run.has_kept_up(self, tonight: Tonight, at_start: Run) -> Bool {
     and (is_saved(@ledger)
       or (folder.save_state never called and identical(@ledger, at_start.ledger)))
     and @pacer.limit == at_start.pacer.limit
-    and @traffic == traffic_since(at_start.traffic, @pacer.limit)
+    and identical(@traffic, traffic_since(at_start.traffic, @pacer.limit))
 }
 
 spec fn Run.has_only_touched(self, id: AnimalId, at_start: Run) -> Bool {

@@ -23,6 +23,16 @@ pub spec fn Traffic.allows(self, limit: Limit, now: MonotonicTime) -> Bool {
   not @is_paused(now) and load(@requests, limit.per, now) < limit.requests
 }
 
+// From `start` on, this is at least as busy as `actual`, so it allows no request that that doesn't.
+pub spec fn Traffic.covers(self, actual: Traffic, per: Duration, start: MonotonicTime) -> Bool {
+  every now: MonotonicTime {
+    if now >= start and not is_far_off(now) {
+      load(@requests, per, now) >= load(actual.requests, per, now)
+        and (@is_paused(now) or not actual.is_paused(now))
+    }
+  }
+}
+
 // A request leaves the syncer, reaches the site, and is counted by the syncer, in that order.
 pub spec data Trip { sent: MonotonicTime, arrived: MonotonicTime, counted: MonotonicTime }
 
