@@ -96,6 +96,17 @@ pub fn lock(folder: Path) -> io.Lock {
 }
 
 pub fn load_state(folder: Path, site_url: Str) -> State {
+  // It reads back what was saved, and only starts afresh if there's no file.
+  claim every earlier: State {
+    if succeeds and any io.read(_, _) returned contents { json.spells(contents, earlier) } {
+      result.ledger == earlier.ledger and result.pace == earlier.pace
+    }
+  }
+
+  claim if succeeds {
+    io.read returned _ or io.read failed io.Error { reason: :missing, .. }
+  }
+
   saved = io.read("{folder}/sync/state.json") catch e {
     if e.reason is :missing {
       return State { site_url, ledger: Ledger.new(), pace: SavedPace {} }
@@ -117,6 +128,10 @@ pub fn load_state(folder: Path, site_url: Str) -> State {
 }
 
 pub fn save_state(folder: Path, state: State) {
+  claim if succeeds {
+    any io.save(_, contents, _) returned _ { json.spells(contents, state) }
+  }
+
   io.save("{folder}/sync/state.json", json.encode(state)) catch e {
     fail Problem { message: "can't save the state: {e.unquoted()}" }
   }

@@ -35,8 +35,34 @@ const exit_unfinished = 1
 const exit_not_started = 2
 const exit_report_lost = 3
 
+// The site is only reached, and the state only written, by way of `push`, which has the rules.
+claim never uses network except [ListingSite]
+claim never uses ListingSite except [sync.push]
+claim never uses files except [files.read, folder.lock, folder.save_state]
+claim never uses folder.save_state except [sync.push]
+
+// There's one push, from the state that was loaded once the folder was locked.
+claim before folder.load_state(_, _) { folder.lock returned _ }
+
+claim before sync.push(_, tonight, state, _, _) {
+  sync.push never called
+    and last folder.read_tonight returned read
+    and identical(read, tonight)
+    and last folder.load_state returned loaded
+    and identical(loaded, state)
+}
+
 // It only fails before it has sent anything.
 fn run(options: Options) -> u8 {
+  claim if fails { sync.push never called }
+  claim before sync.push(_, _, _, limit, _) {
+    limit.requests == options.limit and limit.per == options.per
+  }
+
+  claim if succeeds and result == exit_in_sync {
+    last sync.push returned outcome and outcome.left.is_empty()
+  }
+
   api = web.from_env(url: "LISTING_URL", bearer: "LISTING_TOKEN")
   site_url = Env.get("LISTING_URL") else panic("the client was made from this setting")
   path = options.shelter.path()

@@ -32,6 +32,13 @@ const max_reason_bytes = 200
 const max_delay = 24h * 365 * 100
 
 pub type HttpSite { api: web.Client }
+  claim @api.retry is none
+
+spec fn has_answered(statuses: [u16]) -> Bool {
+  any web.Client.send(_, _, _) returned :response(response) { statuses.has(response.status) }
+}
+
+spec fn has_acknowledged() -> Bool { has_answered([200, 201, 204]) }
 
 // The client mustn't retry, since the pacer wouldn't see those requests.
 pub fn HttpSite.new(api: web.Client) -> HttpSite {
@@ -43,12 +50,19 @@ Upload<T: Json> is Json
 
 pub HttpSite is ListingSite {
   fn create(self, id: AnimalId, listing: Listing, photo: List<u8>?) -> ListingSite.create {
+    claim Http.send.calls.size <= 1
+    claim (result is :done) == has_acknowledged()
+
     body = json.encode(Upload { fields: format.Flat(listing), photo_data: photo })
     response = @call("PUT", id, :json(body)) catch setback { return :failed(setback) }
     if response.status == 404 { :failed(:refused(describe(response))) } else { :done }
   }
 
   fn update(self, id: AnimalId, patch: Patch, photo: List<u8>?) -> ListingSite.update {
+    claim Http.send.calls.size <= 1
+    claim (result is :done) == has_acknowledged()
+    claim (result is :not_listed) == has_answered([404])
+
     body = json.encode(Upload { fields: format.Flat(patch), photo_data: photo })
     response = @call("PATCH", id, :json(body)) catch setback { return :failed(setback) }
     if response.status == 404 { :not_listed } else { :done }
@@ -56,11 +70,18 @@ pub HttpSite is ListingSite {
 
   // A listing that's already gone is as good as withdrawn.
   fn withdraw(self, id: AnimalId) -> ListingSite.withdraw {
+    claim Http.send.calls.size <= 1
+    claim (result is :done) == (has_acknowledged() or has_answered([404]))
+
     _ = @call("DELETE", id, :empty) catch setback { return :failed(setback) }
     :done
   }
 
   fn look_up(self, id: AnimalId) -> ListingSite.look_up {
+    claim Http.send.calls.size <= 1
+    claim if result is :listed(_) { has_acknowledged() }
+    claim (result is :not_listed) == has_answered([404])
+
     response = @call("GET", id, :empty) catch setback { return :failed(setback) }
     if response.status == 404 { return :not_listed }
     listing = response.parse_json<Listing>() catch e {
@@ -73,6 +94,19 @@ pub HttpSite is ListingSite {
 
 // Returns a success or a 404, and otherwise fails with a Setback.
 fn HttpSite.call(self, method: Str, id: AnimalId, body: web.Body) -> web.Response {
+  claim before Http.send(_, _, sent) { sent.max_redirects == 0 }
+
+  // A 429 is always a throttle, and a request is unconfirmed unless it's shown not to have been
+  // done.
+  claim if has_answered([429]) { fails Setback(setback) and setback is :throttled(_) }
+  claim if fails Setback(setback) and setback is not :unconfirmed(_) {
+    any web.Client.send(_, _, _) returned outcome {
+      outcome.shows_not_done()
+        or (outcome is :response(response)
+          and response.status is 301 | 302 | 307 | 308 | 400..=499 | 503)
+    }
+  }
+
   // On a reused connection that turns out to be closed, the client could send the request twice.
   request = web.Request { method, body, headers: [("connection", "close")], truncate_body: true }
   response = match @api.send("/listings/{web.path_safe(id)}", request) {
