@@ -1,6 +1,7 @@
 // The listing site's HTTP API, which README.md describes.
 import format
 import json { Json }
+import system
 import time
 import web
 import ./listings { AnimalId, Listing, Patch }
@@ -108,7 +109,16 @@ fn HttpSite.call(self, method: Str, id: AnimalId, body: web.Body) -> web.Respons
   }
 
   // On a reused connection that turns out to be closed, the client could send the request twice.
-  request = web.Request { method, body, headers: [("connection", "close")], truncate_body: true }
+  var request = web.Request {
+    method,
+    body,
+    headers: [("connection", "close")],
+    truncate_body: true,
+  }
+
+  // A lookup may bring back the photo, whatever its size. If that were cut short, the animal would
+  // stay in doubt for good, and could never be withdrawn.
+  if method == "GET" { request.max_body = system.no_limit }
   response = match @api.send("/listings/{web.path_safe(id)}", request) {
     :response(received) => received
     other if other.shows_not_done() => fail Setback.unavailable(other.describe())

@@ -23,6 +23,13 @@ test "a lookup finds a listing or none, and doesn't guess at anything else" {
   expect ListingSite.look_up("A1") is :failed(:unconfirmed(_))
 }
 
+test "a lookup may bring back a large photo" {
+  photo_data = "A".repeat(17_000_000)  // The client's default limit is 16 MiB.
+  fields = json.encode(rex).trim_suffix("}")
+  Http.replies = [web.reply(200, fields + `,"photo_data":"` + photo_data + `"}`)]
+  expect ListingSite.look_up("A1") == :listed(rex)
+}
+
 fn setback_after(take reply: web.SendResult) -> Setback? {
   Http.replies = [reply]
   if ListingSite.create("A1", rex, none) is :failed(setback) { setback } else { none }
