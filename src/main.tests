@@ -1,50 +1,83 @@
-// These tests run the real main on a simulated machine, against a fake site that checks its limit
-// and the order of changes at every request.
+// These tests run the real main on a simulated machine, against a fake site that checks its limit,
+// its throttles and the order of changes at every request.
 import codec
 import json
 import sha256
 import tasks
 import ./records
 import server/scenarios {
-  Behavior, CommandResult, FakeResponse, PeerRequest, Peers, checkpoint, peer_address, read_file,
-  run_command, set_peer, set_peer_behavior, set_peer_deadline, start_command, wait, write_file,
+  Behavior, CommandResult, FakeResponse, PeerRequest, Peers, checkpoint, move_clock, peer_address,
+  read_file, run_command, set_peer, set_peer_behavior, set_peer_deadline, start_command, wait,
+  write_file,
 }
 
 with scenarios
 
 // ## The fake site
 
+// A `lost_reply` is to a request that the site carried out.
+type Mishap = throttle(minutes: Minutes) | refusal | bad_token | error | lost_reply
+type Minutes = Int where 1 <= it <= 20
+
 // `listings` has each listing's fields, as JSON. `requests` has a line such as "PUT A1" for each.
+// `mishaps` says what goes wrong with each of the next requests, if anything.
 shared type FakeSite {
   listings: Map<Text, Map<Text, Text>> = Map(),
   acknowledged: Set<Text> = Set(),
   arrivals: List<Moment> = [],
   requests: List<Text> = [],
+  mishaps: List<Mishap?> = [],
+  throttled_until: Moment = Moment.epoch(),
+  clock_set_back_by: Duration = 0s,
 }
 
 FakeSite is Peers {
   fn respond(edit self, request: PeerRequest) -> FakeResponse {
-    @arrivals.push(request.at)
-    expect @arrivals.count(at => at >= request.at - 5m) <= 3
+    now = request.at + @clock_set_back_by  // A request's time is by the shelter's clock.
+    @arrivals.push(now)
+    expect @arrivals.count(at => at >= now - 5m) <= 3
+    expect now >= @throttled_until
     expect request.header("authorization") == "Bearer placeholder-token"
     [method, "listings", id] = request.route else panic("the site has no other routes")
     @requests.push("{method} {id}")
     if method == "DELETE" { expect @acknowledged.has(id) }
+    if method == "PUT" { expect not @listings.has(id) }
 
-    if method == "PUT" { @listings[id] = Map() }
-    edit fields = @listings.get(id) else return FakeResponse { status: 404 }
-    @acknowledged.add(id)
-    match method[..] {
-      "GET" => FakeResponse { body: "\{" + fields.map((k, v) => "\"{k}\":{v}").join(",") + "\}" }
-      "DELETE" => {
-        @listings.swap_remove(id)
-        @acknowledged.swap_remove(id)
-        FakeResponse { status: 204 }
+    mishap = if @mishaps.is_empty() { none } else { @mishaps.remove(0) }
+    match mishap {
+      none => {
+        response = @carry_out(method, id, request.body)
+        if @listings.has(id) { @acknowledged.add(id) }
+        response
       }
-      else => {
-        store_fields(edit fields, request.body) catch e { panic("a body is JSON: {e}") }
-        FakeResponse {}
+      some(:throttle(minutes)) => {
+        @throttled_until = now + 1m * minutes
+        FakeResponse { status: 429, headers: [("retry-after", "{minutes * 60}")] }
       }
+      some(:refusal) => FakeResponse { status: 403 }
+      some(:bad_token) => FakeResponse { status: 401 }
+      some(:error) => FakeResponse { status: 500 }
+      some(:lost_reply) => {
+        _ = @carry_out(method, id, request.body)
+        FakeResponse { status: 0 }
+      }
+    }
+  }
+}
+
+fn FakeSite.carry_out(edit self, method: Str, id: Str, body: Str) -> FakeResponse {
+  if method == "PUT" { @listings[id] = Map() }
+  edit fields = @listings.get(id) else return FakeResponse { status: 404 }
+  match method {
+    "GET" => FakeResponse { body: "\{" + fields.map((k, v) => "\"{k}\":{v}").join(",") + "\}" }
+    "DELETE" => {
+      @listings.swap_remove(id)
+      @acknowledged.swap_remove(id)
+      FakeResponse { status: 204 }
+    }
+    else => {
+      store_fields(edit fields, body) catch e { panic("a body is JSON: {e}") }
+      FakeResponse {}
     }
   }
 }
@@ -55,6 +88,7 @@ fn store_fields(edit fields: Map<Text, Text>, body: Str) {
   expect photo.map(bytes => codec.hex(sha256.sha256(bytes))) == sent.at("photo_sha256").opt_text()
   for name, value in json.decode<Map<Text, json.RawJson>>(body) {
     if name == "photo_data" { continue }
+    expect (fields.get(name) else "null") != value.text()  // Only what has changed is sent.
     if value.text() == "null" { fields.swap_remove(name) } else { fields[name] = value.text() }
   }
 }
@@ -136,6 +170,17 @@ test "what doesn't fit in the allowance is left, and runs that follow share the 
     }
 
     expect run_syncer().exit_code == 0 and Peers.listings.size == 4
+  })
+}
+
+test "a listing that's removed on the site comes back whole at the animal's next edit" {
+  with_shelter(() => {
+    write_records(["A1,available,Rex,2,rex.jpg"])
+    expect run_syncer().exit_code == 0
+    Peers.listings.clear()
+    write_records(["A1,available,Rex,3,rex.jpg"])
+    expect run_syncer().stdout == "Sent: 1\n  list A1 (Rex)\nLeft for the next run: nothing\n"
+    expect shown_for("A1") == "Rex 3 false {codec.hex(sha256.sha256("a dog"))}"
   })
 }
 
@@ -266,5 +311,74 @@ test "after any evenings with a flaky site, it shows just the adoptable animals"
     set_peer("site", :ok)
     expect run_syncer().exit_code == 0
     expect shown("age") == expected.join(" ")
+  })
+}
+
+data Evening { rows: [Row; 3], mishaps: [Mishap?; 4], is_hurried: Bool, is_clock_set_back: Bool }
+type TroubledEvenings = List<Evening> where it.size <= 4
+
+// Returns the name, age, foster mark and photo that the site shows for an animal, if it's listed.
+fn shown_for(id: Str) -> Text? {
+  fields = try Peers.listings.get(id)
+  names: [Str] = ["name", "age", "in_foster", "photo_sha256"]
+  names.map(name => "{fields.get(name) else "null"}").join(" ").replace("\"", "")
+}
+
+// Runs the syncer on these rows, and checks its report against what the site then shows.
+fn run_and_check_report(rows: [Row], max_wait: Str) -> CommandResult {
+  var lines = List<Text>(), wanted = List<Text?>()
+  for i, row in rows {
+    lines.push("A{i},{row.status},Pet{i},{row.age},{if row.has_photo { "rex.jpg" } else { "" }}")
+    photo = if row.has_photo { codec.hex(sha256.sha256("a dog")) } else { "null" }
+    listing = "Pet{i} {row.age} {row.status is :foster} {photo}"
+    wanted.push(if row.status is :available | :foster { some(listing) } else { none })
+  }
+
+  write_records(lines.map(line => line[..]))
+  run = run_syncer(max_wait)
+  (sent, some(left)) = run.stdout.cut_text("Left for the next run") else panic("it has a report")
+  for i, listing in wanted {
+    if shown_for("A{i}") != listing {
+      expect left.contains("(Pet{i})") and not sent.contains("(Pet{i})") and run.exit_code == 1
+    }
+  }
+
+  run
+}
+
+test "through throttles, refusals and lost replies, each report has all that the site lacks" (
+  evenings: TroubledEvenings,
+) {
+  with_shelter(() => {
+    for evening in evenings {
+      if evening.is_clock_set_back {
+        move_clock(-24h)
+        Peers.clock_set_back_by += 24h
+      }
+
+      Peers.mishaps = copy evening.mishaps[..]
+      _ = run_and_check_report(evening.rows, if evening.is_hurried { "0s" } else { "2h" })
+    }
+
+    Peers.mishaps.clear()
+    if evenings.last() is some(last) { expect run_and_check_report(last.rows, "2h").exit_code == 0 }
+  })
+}
+
+test "each kind of request gets through after each kind of mishap" {
+  mishap: Mishap = each(:throttle(10), :refusal, :bad_token, :error, :lost_reply)
+  is_lookup_hit = each(false, true)
+  young = Row { status: :available, age: 1, has_photo: true }
+  with_shelter(() => {
+    for row in [
+      young,
+      Row { status: :foster, age: 2, has_photo: false },
+      Row { ..young, status: :hold },
+    ] {
+      Peers.mishaps = if is_lookup_hit { [:lost_reply, mishap] } else { [mishap] }
+      for max_wait in ["0s", "6m"] { _ = run_and_check_report([row], max_wait) }
+      Peers.mishaps.clear()
+      expect run_and_check_report([row], "2h").exit_code == 0
+    }
   })
 }
