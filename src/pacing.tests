@@ -85,3 +85,35 @@ test "the site never sees too many requests in a window" (
     expect arrivals.count(at => start <= at <= start + 5m) <= requests
   }
 }
+
+// Above 64, the window groups requests that are close in time, so a wait may be a little longer.
+test "a large limit is kept across runs, and nearly all of it is used" {
+  limit = Limit { requests: each(64, 65, 200), per: 1h }
+  gap = each(0s, 1s, 17s)
+  var now = read_clocks(), arrivals = List<Moment>()
+  var pacer = Pacer.resume(limit, SavedPace {}, now)
+  for i in 0..limit.requests * 3 {
+    wait = pacer.wait_at(now)
+    now = now.after(wait)
+    if i >= limit.requests {
+      age = now.wall - arrivals[i - limit.requests]
+      expect age > 1h and (wait == 0s or age <= 1h + 1m)
+    } else {
+      expect wait == 0s
+    }
+
+    arrivals.push(now.wall)
+    pacer.end_request(now.monotonic)
+    now = now.after(gap)
+    if i % 50 == 49 { pacer = Pacer.resume(limit, pacer.saved(now), now) }
+  }
+}
+
+test "a throttle with no delay lasts a period, and one of 0s lasts a second" {
+  start = read_clocks()
+  var pacer = Pacer.resume(two_a_minute, SavedPace {}, start)
+  pacer.pause(start.monotonic, 0s)
+  expect pacer.wait_at(start) == 1s
+  pacer.pause(start.monotonic, none)
+  expect pacer.wait_at(start) == 61s
+}
