@@ -28,6 +28,8 @@ pub fn read_tonight(folder: Path) -> Tonight {
 
 // A run can spend a long time waiting, and someone may put an animal on hold meanwhile.
 pub fn check_sheet_is_unchanged(folder: Path, tonight: Tonight) {
+  claim if succeeds { read_sheet returned tonight.sheet }
+
   if read_sheet(folder) != tonight.sheet {
     fail Problem { message: "animals.csv was edited during the run" }
   }

@@ -81,6 +81,17 @@ fn patch_between(from: Listing, to: Listing) -> Patch {
 }
 
 fn Listing.patched(self, patch: Patch) -> Listing {
+  // The patch's values are taken, and every other field is kept.
+  claim patch.is_part_of(result)
+  claim patch.name is not none or result.name == @name
+  claim patch.species is not none or result.species == @species
+  claim patch.breed is not none or result.breed == @breed
+  claim patch.sex is not none or result.sex == @sex
+  claim patch.age is not none or result.age == @age
+  claim patch.description is not none or result.description == @description
+  claim patch.in_foster is not none or result.in_foster == @in_foster
+  claim patch.photo_sha256 is not none or result.photo_sha256 == @photo_sha256
+
   Listing {
     name: patch.name else @name,
     species: patch.species else @species,
@@ -111,6 +122,9 @@ pub fn change_between(from: Listing?, to: Listing?) -> Change? {
 
 // Returns an animal's listing as it is after the change.
 pub fn changed(listing: Listing?, change: Change) -> Listing? {
+  claim if change is :create(added) { result == added }
+  claim (result is none) == (change is :withdraw or (change is :update(_) and listing is none))
+
   match change {
     :create(added) => added
     :update(patch) => listing?.patched(patch)

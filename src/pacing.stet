@@ -94,7 +94,7 @@ pub type Pacer {
   window: rate_limit.Window = rate_limit.Window.new(),
   counted: List<MonotonicTime> = [],  // A Window can't be saved, so it's rebuilt from these.
   paused_until: MonotonicTime,
-  is_request_open: Bool = false,
+  pub readonly is_request_open: Bool = false,
 }
   claim @window_limit.n == @limit.requests and @window_limit.per >= @limit.per
   claim @window.is_well_formed(@window_limit)

@@ -133,13 +133,15 @@ pub fn push(
   // And it's only saved as acknowledged once the site has said so, which carries that rule on.
   claim before folder.save_state(_, saved) { is_vouched_for(saved.ledger, state.ledger, tonight) }
 
+  // Every request goes through these, so that the claims on them cover it.
   claim never uses ListingSite except [call_site]
   claim never uses call_site except [Run.attempt]
 
   // Only what has changed is sent, and an animal that's in doubt is only looked up.
   claim before call_site(id, request, _) { is_owed(state.ledger, tonight, id, request) }
 
-  // Wherever this run is cut off, the next one starts from no more than the site has said.
+  // Wherever this run is cut off, the next one starts from no more than the site has said. That
+  // also takes the claim on `Run.attempt`, that a change is saved as in doubt before it's sent.
   claim before folder.save_state(_, saved) { is_sure_only_on_site_word(saved.ledger, state.ledger) }
 
   // No change is lost, and none is reported as sent unless the site has it.
@@ -282,6 +284,7 @@ fn Run.attempt(edit self, tonight: Tonight, id: AnimalId, request: Request) -> S
     asked == id
       and sending == request
       and call_site never called
+      and folder.check_sheet_is_unchanged returned _
       and last folder.save_state(_, saved) returned _
       and saved.pace.is_request_open
       and (request is :look_up or saved.ledger.in_doubt.has(id))
@@ -307,8 +310,11 @@ fn Run.attempt(edit self, tonight: Tonight, id: AnimalId, request: Request) -> S
   @save()
 
   answer = call_site(id, request, photo)
-  reply = answer.reply
   @record_pace(answer)
+
+  // This step keeps the proof of the second save short.
+  prove identical(@traffic, traffic_since(old @traffic, (old @pacer).limit))
+  reply = answer.reply
   match (request, reply) {
     (:send(change), :done) => @ledger.acknowledge(id, change)
     (_, :has(listing)) => @ledger.observe(id, listing)
@@ -332,6 +338,19 @@ fn Run.record_pace(edit self, answer: Exchange) {
 }
 
 fn Run.save(self) {
+  claim if succeeds { is_saved(@ledger) }
+  claim if succeeds {
+    last folder.save_state(_, saved) returned _
+      and saved.pace.is_request_open == @pacer.is_request_open
+  }
+
+  claim before folder.save_state(to, saved) {
+    to == @path
+      and saved.site_url == @site_url
+      and identical(saved.ledger, @ledger)
+      and any read_clocks returned now { saved.pace.remembers(@traffic, @pacer.limit.per, now) }
+  }
+
   pace = @pacer.saved(read_clocks())
   state = State { site_url: @site_url, ledger: @ledger, pace }
 
