@@ -81,11 +81,6 @@ pub fn Ledger.backlog(self, wanted: Snapshot) -> List<(AnimalId, Request)> {
   ids.add_all(@in_doubt)
   prove every id: AnimalId { ids.has(id) == (@next_request(id, wanted) is not none) }
   owed = ids.filter_map(id => (id, try @next_request(id, wanted)))
-  prove every id: AnimalId {
-    if @next_request(id, wanted) is some(request) { owed.has((id, request)) }
-  }
-
-  prove if not owed.is_empty() { @next_request(owed[0].0, wanted) is not none }
   prove if owed.is_empty() {
     every id: AnimalId { @next_request(id, wanted) is none }
   }

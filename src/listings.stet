@@ -136,7 +136,14 @@ pub fn diff(from: Snapshot, to: Snapshot) -> Diff {
   claim every id: AnimalId { result.get(id) == change_between(from.get(id), to.get(id)) }
 
   var changes = Diff()
-  for id in from.keys() + to.keys() {
+  ids = from.keys() + to.keys()
+  for at, id in ids {
+    // The prover can find this by itself, but only in its longer search.
+    invariant every other: AnimalId {
+      changes.get(other)
+        == if ids[..at].has(other) { change_between(from.get(other), to.get(other)) } else { none }
+    }
+
     if change_between(from.get(id), to.get(id)) is some(change) { changes[id] = change }
   }
 

@@ -80,10 +80,6 @@ pub proof fn next_run_forgets_nothing(
   claim saved.traffic(later).covers(saved.with_open_request(actual, died_at), per, later.monotonic)
 
   unfold saved.remembers(actual, per, then)
-  prove every now: MonotonicTime {
-    load(saved.past_traffic(later).requests, per, now)
-      >= load(saved.past_traffic(then).requests, per, now)
-  }
 }
 
 // The site counts a request when it arrives, which the syncer can't see. So a request is counted
@@ -135,7 +131,6 @@ pub fn Pacer.resume(limit: Limit, saved: SavedPace, now: Now) -> Pacer {
   latest = earlier.last_items(limit.requests)
   for i, at in latest {
     invariant pacer.counted == latest[..i] and pacer.paused_until >= paused_until
-    invariant pacer.limit == limit and pacer.window_limit == window_limit
 
     pacer.count(at)
   }

@@ -51,6 +51,7 @@ pub proof fn no_window_has_too_many(trips: [Trip], limit: Limit, start: Monotoni
   }
 }
 
+// The latest `n` requests are the last to leave the window.
 pub proof fn latest_fill_the_window(
   requests: [MonotonicTime],
   n: Int,
@@ -61,10 +62,4 @@ pub proof fn latest_fill_the_window(
 
   spec split = requests.size - n
   claim load(requests[split..], per, now) == min(load(requests, per, now), n)
-
-  count_join(requests[..split], requests[split..], at => now - at < per)
-  count_range(requests[..split], at => now - at < per)
-  if load(requests[..split], per, now) > 0 {
-    prove every at in requests[split..] { now - at < per }
-  }
 }
