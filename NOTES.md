@@ -14,6 +14,7 @@
 4. After a throttle, nothing is sent until its delay has passed, even by the next run.
 5. Only what has changed is sent: a snapshot's diff against itself is empty, and applying a diff to the old snapshot gives the new one.
 6. No change is lost. Whatever fails, it's either on the site or left for the next run.
+7. An animal that's up for adoption is never withdrawn, and what's sent for it is from its own row.
 
 ## Other rules
 - Withdrawals go first, then lookups, new listings and edits, each in order of id.
@@ -23,8 +24,8 @@
 - If the sheet is edited during a run, or a photo that's yet to be sent is, the run stops before it sends anything out of date.
 - After a 5xx, a 202, a lost reply or a crash during a request, all sending waits a minute, and then the listing is looked up. After three such requests, the animal is left for the next run.
 - A change that the site refuses is reported with the site's reason, and tried again in the next run. A 401, a moved address or a failure to connect stops the run.
-- A throttle with no delay pauses for one `--per`, and any throttle for at least a second. If the syncer dies before it has saved a throttle, the next run only waits its minute.
-- Requests are counted for a tenth longer than `--per`, up to a second, as a margin. Only those within the last run's `--per` are remembered.
+- A throttle with no delay pauses for one `--per`, and any throttle for at least a second. If the syncer dies or the disk fails before a throttle is saved, the next run only waits its minute.
+- Requests are counted for a tenth longer than `--per`, up to a second, as a margin. Only those within the last run's `--per` are remembered, whatever its `--limit` was.
 - A listing that's removed on the site itself comes back at the animal's next edit. Other changes made on the site aren't noticed.
 - An id that isn't safe in a URL, such as `2027/14`, goes to the site as `~~` and its bytes in hex.
 - A folder that has listings refuses any other LISTING_URL. If the site moves, edit `site_url` in sync/state.json.
