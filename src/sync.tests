@@ -121,3 +121,13 @@ test "a withdrawal that the site refuses is left for the next run" {
   expect run_evening(["A1,hold"], [:status(403)]).outcome.left.size == 1
   expect run_evening(["A1,hold"], [:status(404)]).outcome.left.is_empty()
 }
+
+test "a held animal that's in doubt comes off the site before the allowance goes on new listings" {
+  doubted: [Scripted] = [:hang_up, :status(403)]
+  _ = run_evening(["A1,available", "A2,available", "A3,available"], doubted + doubted + doubted)
+  _ = tasks.sleep(24h)
+
+  script: [Scripted] = [:found, :status(204), :status(404), :status(201)]
+  evening = run_evening(["A1,foster", "A2,foster", "A3,hold"], script, max_wait: 0s)
+  expect evening.requests.join(", ") == "0s GET A3, 0s DELETE A3, 0s GET A1, 0s PUT A1"
+}
