@@ -66,6 +66,15 @@ spec fn is_owed(at_start: Ledger, tonight: Tonight, id: AnimalId, request: Reque
   site_word(at_start, id).calls_for(request, tonight.wanted.get(id))
 }
 
+// Each animal that can't be adopted is off the site, unless the site has failed on it.
+spec fn are_withdrawals_tried(at_start: Ledger, tonight: Tonight) -> Bool {
+  every id: AnimalId {
+    records.is_adoptable(tonight.records, id)
+      or site_word(at_start, id) == :known(none)
+      or exchange.has_failed_on(id)
+  }
+}
+
 // It may have more in doubt than that, as it does just before a change is sent.
 spec fn is_sure_only_on_site_word(now: Ledger, at_start: Ledger) -> Bool {
   every id: AnimalId {
@@ -139,6 +148,11 @@ pub fn push(
 
   // Only what has changed is sent, and an animal that's in doubt is only looked up.
   claim before call_site(id, request, _) { is_owed(state.ledger, tonight, id, request) }
+
+  // None of the allowance goes on an adoptable animal while another may still be wrongly listed.
+  claim before call_site(id, _, _) {
+    if records.is_adoptable(tonight.records, id) { are_withdrawals_tried(state.ledger, tonight) }
+  }
 
   // Wherever this run is cut off, the next one starts from no more than the site has said. That
   // also takes the claim on `Run.attempt`, that a change is saved as in doubt before it's sent.
