@@ -17,7 +17,7 @@
 7. An animal that's up for adoption is never withdrawn, and what's sent for it is from its own row.
 
 ## Other rules
-- Withdrawals go first, then lookups, new listings and edits, each in order of id.
+- Animals that can't be adopted go first, with those that need a lookup last among them. Then come the other lookups, new listings and edits, each in order of id. A change that a lookup calls for follows it at once.
 - A bad row, a repeated id (in any case) or a listed animal's missing photo stops the run before anything is sent.
 - The sheet is UTF-8 and needs all nine columns, in any order. Headings and statuses may be in any case.
 - An animal has at most one photo. It's swapped when the file's bytes change, whatever its name.

@@ -54,8 +54,6 @@ pub fn Ledger.next_request(self, id: AnimalId, wanted: Snapshot) -> Request? {
   :send(try listings.change_between(@acknowledged.get(id), wanted.get(id)))
 }
 
-// The allowance may run out, and the worst thing to leave is a listing for an animal that can't be
-// adopted. A lookup may turn out to be one of those.
 table priority(request: Request) -> Int {
   :send(:withdraw)  => 0
   :look_up          => 1
@@ -63,7 +61,8 @@ table priority(request: Request) -> Int {
   :send(:update(_)) => 3
 }
 
-// Returns the next request for each animal that needs one, most urgent first.
+// Returns the next request for each animal that needs one, most urgent first. The allowance may run
+// out, and the worst thing to leave is a listing for an animal that can't be adopted.
 pub fn Ledger.backlog(self, wanted: Snapshot) -> List<(AnimalId, Request)> {
   claim every (id, request) in result { @next_request(id, wanted) == request }
   claim every id: AnimalId {
@@ -77,6 +76,13 @@ pub fn Ledger.backlog(self, wanted: Snapshot) -> List<(AnimalId, Request)> {
     if result[i].1 is :send(:withdraw) { result[i - 1].1 is :send(:withdraw) }
   }
 
+  // Those animals come before all the others, even if they have to be looked up first.
+  claim every later in 0..result.size {
+    every earlier in 0..later {
+      wanted.has(result[later].0) or not wanted.has(result[earlier].0)
+    }
+  }
+
   var ids = Set.of(listings.diff(@acknowledged, wanted).keys())
   ids.add_all(@in_doubt)
   prove every id: AnimalId { ids.has(id) == (@next_request(id, wanted) is not none) }
@@ -86,7 +92,7 @@ pub fn Ledger.backlog(self, wanted: Snapshot) -> List<(AnimalId, Request)> {
   }
 
   prove if not @in_doubt.is_empty() { @next_request(@in_doubt.keys()[0], wanted) is not none }
-  owed.sorted_by(((id, request)) => (priority(request), id[..]))
+  owed.sorted_by(((id, request)) => (wanted.has(id), priority(request), id[..]))
 }
 
 pub fn Ledger.begin_change(edit self, id: AnimalId) {

@@ -221,6 +221,10 @@ pub fn push(
 
 fn Run.push_all(edit self, tonight: Tonight) {
   claim before call_site(id, request, _) { (old self).may_send(tonight, id, request) }
+  claim before call_site(id, _, _) {
+    if tonight.wanted.has(id) { are_withdrawals_tried(old @ledger, tonight) }
+  }
+
   claim before folder.save_state(_, saved) { (old self).may_save(tonight, saved) }
   claim is_sure_only_on_site_word(@ledger, old @ledger)
   claim if succeeds { @has_kept_up(tonight, old self) and is_saved(@ledger) }
@@ -243,6 +247,7 @@ fn Run.push_all(edit self, tonight: Tonight) {
 
 fn Run.push_animal(edit self, tonight: Tonight, id: AnimalId) {
   claim before call_site(asked, request, _) { (old self).may_send(tonight, asked, request) }
+  claim before call_site(asked, _, _) { asked == id and has_only_heard_of(id, old @ledger) }
   claim before folder.save_state(_, saved) { (old self).may_save(tonight, saved) }
   claim is_sure_only_on_site_word(@ledger, old @ledger)
   claim if succeeds {

@@ -12,6 +12,12 @@ spec fn Run.may_save(self, tonight: Tonight, saved: State) -> Bool {
     and is_pace_complete(saved.pace, @traffic, @pacer.limit)
 }
 
+spec fn has_only_heard_of(id: AnimalId, at_start: Ledger) -> Bool {
+  every other: AnimalId {
+    other == id or site_word(at_start, other) == at_start.knowledge(other)
+  }
+}
+
 spec fn is_saved(now: Ledger) -> Bool {
   last folder.save_state(_, saved) returned _ and identical(saved.ledger, now)
 }
