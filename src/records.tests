@@ -39,6 +39,16 @@ test "an animal can't have two rows, where one could hide the other's hold" {
   expect problem_with(sheet) == "id: {second_id} is used a second time, on line 3"
 }
 
+test "nor can it hide one behind an accented capital, or behind what can't be seen" {
+  second_id = each("ZOË", "Zoe\u{308}", "Zoë\u{a0}", "\u{feff}Zoë", "Zo\u{200b}ë")
+  sheet = header + "Zoë,hold,Zoë,cat,,,,,\n{second_id},available,Zoë,cat,,,,,\n"
+  expect problem_with(sheet) == "id: {second_id} is used a second time, on line 3"
+}
+
+test "ids that a person can tell apart are different animals" {
+  expect parse(header + "Zoë,hold,Zoë,cat,,,,,\nZoe,available,Zoe,cat,,,,,\n").size == 2
+}
+
 test "a bad sheet is refused, with where and why" {
   expect problem_with("") == "the first row has to name the columns, such as id and status"
   expect problem_with(header + "A1,hodl,Rex,dog,,,,,\n")
