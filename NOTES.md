@@ -18,7 +18,7 @@
 
 ## Other rules
 - Animals that can't be adopted go first, with those that need a lookup last among them. Then come the other lookups, new listings and edits, each in order of id. A change that a lookup calls for follows it at once.
-- A bad row, a repeated id (in any case) or a listed animal's missing photo stops the run before anything is sent.
+- A bad row, a repeated id or a listed animal's missing photo stops the run before anything is sent. An id is repeated even if it differs in case, in spaces at its ends or in invisible characters.
 - The sheet is UTF-8 and needs all nine columns, in any order. Headings and statuses may be in any case.
 - An animal has at most one photo. It's swapped when the file's bytes change, whatever its name.
 - If the sheet is edited during a run, or a photo that's yet to be sent is, the run stops before it sends anything out of date.

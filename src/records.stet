@@ -1,5 +1,6 @@
 // The shelter's own records, and the listings that they call for.
 import csv
+import unicode
 import ./listings { AnimalId, Listing, Snapshot }
 
 pub table Status | is_listed: Bool {
@@ -51,6 +52,12 @@ pub NoHeader is Shown {
   }
 }
 
+// Ids have the same key if they differ only in case, or in ways that don't show in a spreadsheet.
+fn id_key(id: Str) -> Text {
+  visible = id.char_list().filter(char => not unicode.is_default_ignorable(char))
+  unicode.name_key(Text.from_chars(visible))
+}
+
 // One bad row fails the whole sheet, since skipping it could hide a hold or withdraw an animal by
 // mistake.
 pub fn parse(sheet: Str) -> Records {
@@ -69,9 +76,7 @@ pub fn parse(sheet: Str) -> Records {
     animal = reader.decode<Animal>(csv.RecordOptions { trim_cells: true })
 
     // "a1" and "A1" are probably one animal, and one of its rows may be a hold.
-    if not seen_ids.add(animal.id.lower_ascii()) {
-      fail DuplicateId { id: animal.id, line: reader.line }
-    }
+    if not seen_ids.add(id_key(animal.id)) { fail DuplicateId { id: animal.id, line: reader.line } }
 
     records[animal.id] = animal
   }
