@@ -214,6 +214,15 @@ test "a mistake in the records or the options sends nothing" {
   })
 }
 
+test "a sheet that's cut off in its headings doesn't withdraw every animal" {
+  with_shelter(() => {
+    write_records(["A1,available,Rex,2,"])
+    expect run_syncer().exit_code == 0
+    write_file("shelter/animals.csv", "id,status,na")
+    expect run_syncer().exit_code == 2 and shown("name") == "A1=Rex"
+  })
+}
+
 test "Ctrl-C during a wait or a request still gives a report, and loses nothing" {
   with_shelter(() => {
     write_records(["A1,foster,a,,", "A2,foster,b,,", "A3,foster,c,,", "A4,foster,d,,"])
