@@ -49,6 +49,19 @@ test "ids that a person can tell apart are different animals" {
   expect parse(header + "Zoë,hold,Zoë,cat,,,,,\nZoe,available,Zoe,cat,,,,,\n").size == 2
 }
 
+test "a sheet is read just if it has all nine columns, whether or not it has rows" {
+  columns = header.trim().split(',').list()
+  cells: [Str] = ["A1", "available", "Rex", "dog", "", "", "", "", ""]
+  for choice in 0..1 << 9 {
+    kept = List.filled_by(9, at => at).filter(at => (choice >> at) % 2 == 1)
+    headings = kept.map(at => columns[at]).join(",")
+    row = kept.map(at => cells[at]).join(",")
+    for sheet in ["{headings}", "{headings}\n", "{headings}\n{row}\n"] {
+      expect (problem_with(sheet) == "no problem") == (kept.size == 9)
+    }
+  }
+}
+
 test "a bad sheet is refused, with where and why" {
   expect problem_with("") == "the first row has to name the columns, such as id and status"
   expect problem_with(header + "A1,hodl,Rex,dog,,,,,\n")
