@@ -44,11 +44,11 @@ pub DuplicateId is Shown {
   fn text(self) -> Text { "id: {@id} is used a second time, on line {@line}" }
 }
 
-pub data NoHeader {}
+pub data MissingColumn { name: Text }
 
-pub NoHeader is Shown {
+pub MissingColumn is Shown {
   fn text(self) -> Text {
-    "the first row has to name the columns, such as id and status"
+    "the first row has to name the columns, and it lacks {@name}"
   }
 }
 
@@ -68,7 +68,11 @@ pub fn parse(sheet: Str) -> Records {
 
   var reader = csv.named_reader(sheet, ',')
   reader.rename_columns(name => name.trim().lower_ascii())
-  if not reader.names.has("status") { fail NoHeader {} }
+
+  // Decoding a row checks these too, but a sheet with no rows withdraws every animal.
+  for name in csv.column_names<Animal>() {
+    if not reader.names.has(name) { fail MissingColumn { name } }
+  }
 
   var records = Records(), seen_ids = Set<Text>()
   while reader.next() {

@@ -63,7 +63,7 @@ test "a sheet is read just if it has all nine columns, whether or not it has row
 }
 
 test "a bad sheet is refused, with where and why" {
-  expect problem_with("") == "the first row has to name the columns, such as id and status"
+  expect problem_with("") == "the first row has to name the columns, and it lacks id"
   expect problem_with(header + "A1,hodl,Rex,dog,,,,,\n")
     == "status: must be intake, available, foster, hold or adopted, on line 2"
   expect problem_with(header + "A1,,Rex,dog,,,,,\n")
@@ -72,5 +72,5 @@ test "a bad sheet is refused, with where and why" {
   expect problem_with(header + "A1,hold,Rex\n")
     == "a row has a different number of cells than the header, on line 2"
   expect problem_with("id,status,name\nA1,hold,Rex\n")
-    == "species: there's no column with this name, on line 2"
+    == "the first row has to name the columns, and it lacks species"
 }
