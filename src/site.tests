@@ -46,6 +46,12 @@ test "a throttle's delay is obeyed in full, in seconds or as a date" {
   expect setback_after(web.reply(429)) == :throttled(none)
 }
 
+test "a 429 is a throttle even if the rest of the reply is cut off" {
+  expect setback_after(:truncated(429, :bad_headers)) == :throttled(none)
+  expect setback_after(:canceled(429)) == :throttled(none)
+  expect setback_after(:truncated(503, :bad_headers)) is some(:unconfirmed(_))
+}
+
 test "a create is in doubt unless the site says what became of it" {
   expect setback_after(web.reply(each(202, 303, 500, 503, 504))) is some(:unconfirmed(_))
   expect setback_after(:timed_out) is some(:unconfirmed(_))
