@@ -39,6 +39,11 @@ spec fn has_answered(statuses: [u16]) -> Bool {
   any web.Client.send(_, _, _) returned :response(response) { statuses.has(response.status) }
 }
 
+// However much of the reply came after its status.
+spec fn has_begun_429() -> Bool {
+  any web.Client.send(_, _, _) returned outcome { outcome.status() == 429 }
+}
+
 spec fn has_acknowledged() -> Bool { has_answered([200, 201, 204]) }
 
 // The client mustn't retry, since the pacer wouldn't see those requests.
@@ -99,7 +104,7 @@ fn HttpSite.call(self, method: Str, id: AnimalId, body: web.Body) -> web.Respons
 
   // A 429 is always a throttle, and a request is unconfirmed unless it's shown not to have been
   // done.
-  claim if has_answered([429]) { fails Setback(setback) and setback is :throttled(_) }
+  claim if has_begun_429() { fails Setback(setback) and setback is :throttled(_) }
   claim if fails Setback(setback) and setback is not :unconfirmed(_) {
     any web.Client.send(_, _, _) returned outcome {
       outcome.shows_not_done()
