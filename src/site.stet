@@ -108,6 +108,7 @@ fn HttpSite.call(self, method: Str, id: AnimalId, body: web.Body) -> web.Respons
   claim if fails Setback(setback) and setback is not :unconfirmed(_) {
     any web.Client.send(_, _, _) returned outcome {
       outcome.shows_not_done()
+        or outcome.status() == 429
         or (outcome is :response(response)
           and response.status is 301 | 302 | 307 | 308 | 400..=499 | 503)
     }
@@ -126,6 +127,7 @@ fn HttpSite.call(self, method: Str, id: AnimalId, body: web.Body) -> web.Respons
   if method == "GET" { request.max_body = system.no_limit }
   response = match @api.send("/listings/{web.path_safe(id)}", request) {
     :response(received) => received
+    other if other.status() == 429 => fail Setback.throttled(none)
     other if other.shows_not_done() => fail Setback.unavailable(other.describe())
     other => fail Setback.unconfirmed(other.describe())
   }
