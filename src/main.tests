@@ -173,6 +173,15 @@ test "what doesn't fit in the allowance is left, and runs that follow share the 
   })
 }
 
+test "a run at a gentler pace doesn't make the next one forget its requests" {
+  with_shelter(() => {
+    write_records(["A1,foster,a,,", "A2,foster,b,,", "A3,foster,c,,"])
+    expect run_command("shelter --limit 1 --per 2m").exit_code == 0
+    write_records(["A1,hold,a,,", "A2,hold,b,,", "A3,hold,c,,"])
+    expect run_syncer().exit_code == 0 and Peers.listings.is_empty()
+  })
+}
+
 test "a listing that's removed on the site comes back whole at the animal's next edit" {
   with_shelter(() => {
     write_records(["A1,available,Rex,2,rex.jpg"])
