@@ -91,11 +91,12 @@ pub proof fn covering_lasts(
   believed: Traffic,
   actual: Traffic,
   limit: Limit,
+  per: Duration,
   start: MonotonicTime,
 ) {
-  require believed.covers(actual, limit.per, start)
+  require believed.covers(actual, per, start)
   claim traffic_after(exchanges, believed, limit)
-    .covers(traffic_after(exchanges, actual, limit), limit.per, start)
+    .covers(traffic_after(exchanges, actual, limit), per, start)
 }
 
 pub fn call_site(id: AnimalId, request: Request, photo: List<u8>?) -> Exchange {

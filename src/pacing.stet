@@ -57,11 +57,13 @@ pub spec fn SavedPace.traffic(self, now: Now) -> Traffic {
   @with_open_request(@past_traffic(now), now.monotonic)
 }
 
-// It was saved at `now`, with every request and pause that still matters.
-pub spec fn SavedPace.remembers(self, actual: Traffic, per: Duration, now: Now) -> Bool {
+// It was saved at `now`, with every request and pause that could matter, whatever the next limit
+// is.
+pub spec fn SavedPace.remembers(self, actual: Traffic, now: Now) -> Bool {
   opaque
   @saved_at == now.wall
-    and (now.is_far_off() or @past_traffic(now).covers(actual, per, now.monotonic))
+    and (now.is_far_off()
+      or every per: Period { @past_traffic(now).covers(actual, per, now.monotonic) })
 }
 
 // A later run goes by all that an earlier one saved, and by the request that it died during, as
@@ -69,17 +71,17 @@ pub spec fn SavedPace.remembers(self, actual: Traffic, per: Duration, now: Now) 
 pub proof fn next_run_forgets_nothing(
   saved: SavedPace,
   actual: Traffic,
-  per: Duration,
+  per: Period,
   then: Now,
   died_at: MonotonicTime,
   later: Now,
 ) {
-  require saved.remembers(actual, per, then), not then.is_far_off()
+  require saved.remembers(actual, then), not then.is_far_off()
   require then.monotonic <= died_at <= later.monotonic
   require later.wall - then.wall <= later.monotonic - then.monotonic
   claim saved.traffic(later).covers(saved.with_open_request(actual, died_at), per, later.monotonic)
 
-  unfold saved.remembers(actual, per, then)
+  unfold saved.remembers(actual, then)
 }
 
 // The site counts a request when it arrives, which the syncer can't see. So a request is counted
@@ -150,7 +152,7 @@ pub fn Pacer.resume(limit: Limit, saved: SavedPace, now: Now) -> Pacer {
 pub fn Pacer.saved(self, now: Now) -> SavedPace {
   claim result.is_request_open == @is_request_open
   claim every actual: Traffic {
-    if @accounts_for(actual) { result.remembers(actual, @limit.per, now) }
+    if @accounts_for(actual) { result.remembers(actual, now) }
   }
 
   recent = @counted.filter(at => at + @window_limit.per > now.monotonic)

@@ -106,9 +106,7 @@ spec fn is_turn_due(at_start: Traffic, limit: Limit) -> Bool {
 }
 
 spec fn is_pace_complete(saved: SavedPace, at_start: Traffic, limit: Limit) -> Bool {
-  any read_clocks returned now {
-    saved.remembers(traffic_since(at_start, limit), limit.per, now)
-  }
+  any read_clocks returned now { saved.remembers(traffic_since(at_start, limit), now) }
 }
 
 pub fn push(
@@ -367,7 +365,7 @@ fn Run.save(self) {
     to == @path
       and saved.site_url == @site_url
       and identical(saved.ledger, @ledger)
-      and any read_clocks returned now { saved.pace.remembers(@traffic, @pacer.limit.per, now) }
+      and any read_clocks returned now { saved.pace.remembers(@traffic, now) }
   }
 
   pace = @pacer.saved(read_clocks())
