@@ -25,7 +25,7 @@
 - After a 5xx, a 202, a lost reply or a crash during a request, all sending waits a minute, and then the listing is looked up. After three such requests, the animal is left for the next run.
 - A change that the site refuses is reported with the site's reason, and tried again in the next run. A 401, a moved address or a failure to connect stops the run.
 - A throttle with no delay pauses for one `--per`, and so does a 429 that's cut off by Ctrl-C or during its headers. Any throttle pauses for at least a second. If the syncer dies or the disk fails before a throttle is saved, the next run only waits its minute.
-- Requests are counted for a tenth longer than `--per`, up to a second, as a margin. Only those within the last run's `--per` are remembered, whatever its `--limit` was.
+- Requests are counted for a tenth longer than `--per`, up to a second, as a margin. Their times are kept for a year, so a run counts the earlier runs' requests whatever limit those were given.
 - A listing that's removed on the site itself comes back at the animal's next edit. Other changes made on the site aren't noticed.
 - An id that isn't safe in a URL, such as `2027/14`, goes to the site as `~~` and its bytes in hex.
 - A folder that has listings refuses any other LISTING_URL. If the site moves, edit `site_url` in sync/state.json.

@@ -9,10 +9,15 @@ pub const settling_time = 1m
 
 // The upper bounds are those of rate_limit.
 pub type RequestCount = Int where 1 <= it <= 0x7fff_ffff
-pub type Period = Duration where 0s < it <= 24h * 365, "must be over 0s, and at most a year"
+pub type Period = Duration where 0s < it <= max_period, "must be over 0s, and at most a year"
+const max_period = 24h * 365
 
 // The site allows at most `requests` in any period of length `per`.
 pub data Limit { requests: RequestCount, per: Period }
+
+// A request is counted for a little longer, in case the site's clock is coarser or slower than
+// ours.
+fn with_margin(per: Duration) -> Duration { per + min(per / 10, 1s) }
 
 // A run goes by the monotonic clock, which can't jump. Only the wall clock means anything to the
 // next run.
@@ -125,8 +130,7 @@ pub fn Pacer.resume(limit: Limit, saved: SavedPace, now: Now) -> Pacer {
     paused_until = max(paused_until, now.monotonic + settling_time)
   }
 
-  // The margin allows for a site whose clock is coarser or slower than ours.
-  per = limit.per + min(limit.per / 10, 1s)
+  per = with_margin(limit.per)
   window_limit = rate_limit.WindowLimit { n: limit.requests, per }
   var pacer = Pacer { limit, window_limit, paused_until }
   earlier.sort()
@@ -155,7 +159,8 @@ pub fn Pacer.saved(self, now: Now) -> SavedPace {
     if @accounts_for(actual) { result.remembers(actual, now) }
   }
 
-  recent = @counted.filter(at => at + @window_limit.per > now.monotonic)
+  // The next run's period may be longer than this one's.
+  recent = @counted.filter(at => at + with_margin(max_period) > now.monotonic)
   SavedPace {
     saved_at: now.wall,
     requests: recent.map(at => now.wall + (at - now.monotonic)),

@@ -50,6 +50,16 @@ test "a run with a lower limit doesn't make the next one forget requests" {
   expect Pacer.resume(two_a_minute, saved_again, start).wait_at(start) == 21s
 }
 
+test "a request is remembered for a year, and then dropped" {
+  start = read_clocks()
+  saved = SavedPace { requests: [366, 364].map(days => start.wall - 24h * days) }
+  saved_again = Pacer.resume(two_a_minute, saved, start).saved(start)
+  expect saved_again.requests == [start.wall - 24h * 364]
+
+  one_a_year = Limit { requests: 1, per: 24h * 365 }
+  expect Pacer.resume(one_a_year, saved_again, start).wait_at(start) == 24h + 1s
+}
+
 type Ending = answered | unanswered | crashed
 type FewRequests = Int where 1 <= it <= 4
 data Trip { seconds_on_the_way: Int where 0 <= it <= 60, ending: Ending, starts_new_run: Bool }
