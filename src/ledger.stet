@@ -76,7 +76,7 @@ pub fn Ledger.backlog(self, wanted: Snapshot) -> List<(AnimalId, Request)> {
     if result[i].1 is :send(:withdraw) { result[i - 1].1 is :send(:withdraw) }
   }
 
-  // Those animals come before all the others, even if they have to be looked up first.
+  // Animals that can't be adopted come before the others, even if they have to be looked up.
   claim every later in 0..result.size {
     every earlier in 0..later {
       wanted.has(result[later].0) or not wanted.has(result[earlier].0)
